@@ -1,4 +1,6 @@
-// A conversion table, which spells a name in Latin one character at a time.
+// A conversion table, which spells a name in Latin one character at a time, and finds the ways
+// back from the Latin.
+import ./readings { Limit, Piece }
 
 pub type Case = small | capital | caseless
 
@@ -6,9 +8,26 @@ pub type Case = small | capital | caseless
 // a capital such as Ш, which is Sh in Шу and SH in ШУ. Both are empty for a dropped letter.
 pub data Spelling { case: Case, usual: Text, among_capitals: Text }
 
-pub type Table { pub readonly spellings: Map<Char, Spelling> }
+pub type Table { pub readonly spellings: Map<Char, Spelling>, pieces: List<Piece<Char>> }
+  // The way back knows every spelling that the way forward can write.
+  claim every source, spelling in @spellings { covers(@pieces, source, spelling) }
 
-pub fn Table.new(take spellings: Map<Char, Spelling>) -> Table { Table { spellings } }
+spec fn covers(pieces: [Piece<Char>], source: Char, spelling: Spelling) -> Bool {
+  pieces.has(Piece { text: spelling.usual, meaning: source })
+    and pieces.has(Piece { text: spelling.among_capitals, meaning: source })
+}
+
+pub fn Table.new(spellings: Map<Char, Spelling>) -> Table {
+  var pieces = List<Piece<Char>>()
+  for source, spelling in spellings {
+    pieces.push(Piece { text: spelling.usual, meaning: source })
+    if spelling.among_capitals != spelling.usual {
+      pieces.push(Piece { text: spelling.among_capitals, meaning: source })
+    }
+  }
+
+  Table { spellings, pieces }
+}
 
 pub fn Table.maps(self, character: Char) -> Bool { @spellings.has(character) }
 
@@ -25,13 +44,60 @@ fn Table.is_among_capitals(self, name: [Char], at: Size) -> Bool {
 pub fn Table.convert(self, name: [Char]) -> Text? {
   // A name is converted exactly when all of it is mapped.
   claim (result is not none) == every character in name { @spellings.has(character) }
+  claim if result is some(text) { readings.spells(@pieces, name, text) }
 
   var latin = ""
   for at, character in name {
+    invariant readings.spells(@pieces, name[..at], latin)
+
     spelling = try @spellings.get(character)
     written = if @is_among_capitals(name, at) { spelling.among_capitals } else { spelling.usual }
+    proof readings.spells_one_more(@pieces, name[..at], latin, Piece {
+      text: written,
+      meaning: character,
+    })
+
+    prove name[..at + 1] == name[..at] + [character]
     latin.add(written)
   }
 
   latin
+}
+
+pub type Reversibility =
+  | reversible
+  | loses_letter       // The table drops one of the name's own letters.
+  | ambiguous          // Its Latin letters can be read in several ways.
+  | could_hide_letter  // They can be read in one way, but a dropped letter would leave no trace.
+
+// `latin` is what the name converts to.
+pub fn Table.reversibility(self, name: [Char], latin: Str) -> Reversibility {
+  claim (result is :reversible)
+    == (readings.true_count(@pieces, latin) == 1 and every piece in @pieces { piece.text.size > 0 })
+
+  if @pieces.any(piece => piece.text.is_empty() and name.has(piece.meaning)) {
+    return :loses_letter
+  }
+
+  if readings.count(@pieces, latin, 2) != 1 { return :ambiguous }
+  if @pieces.any(piece => piece.text.is_empty()) { :could_hide_letter } else { :reversible }
+}
+
+// No other source spelling, in the register or out of it, converts to a reversible name's Latin.
+pub proof fn reversible_has_one_source(table: Table, name: [Char], other: [Char]) {
+  claim if table.convert(name) is some(latin) and table.reversibility(name, latin) is :reversible {
+    if table.convert(other) == latin { other == name }
+  }
+
+  if table.convert(name) is some(latin) and table.reversibility(name, latin) is :reversible {
+    if table.convert(other) == latin and other != name {
+      readings.two_are_counted(table.pieces, name, other, latin)
+    }
+  }
+}
+
+// Lists source spellings of the Latin, apart from those that have a dropped letter. A capital is
+// recognized in either of its forms, wherever it stands.
+pub fn Table.ways_back(self, latin: Str, limit: Limit) -> List<Text> {
+  readings.list(@pieces, latin, limit).map(source => source.map(letter => "{letter}").join(""))
 }

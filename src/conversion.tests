@@ -27,3 +27,64 @@ test "a name with an unmapped character isn't converted" {
 }
 
 test "a dropped letter is mapped" { expect latin("{digraphs} Ьь///", "Шьу") == "Shu" }
+
+fn verdict(rows: Str, name: Str) -> Reversibility {
+  table_of(rows).reversibility(name.char_list(), latin(rows, name) else panic("it's mapped"))
+}
+
+test "a digraph that two letters also make has two ways back" {
+  expect verdict(digraphs, "Шу") == :ambiguous
+  expect table_of(digraphs).ways_back("Shu", 9) == ["Сху", "Шу"]
+  expect table_of(digraphs).ways_back("SHU", 9) == ["СХУ", "ШУ"]
+  expect verdict(digraphs, "Су") == :reversible
+}
+
+test "a digraph that nothing else makes is reversible" {
+  expect verdict("Сс/s/S/S Уу/u/U/U Шш/sh/Sh/SH", each("Шу", "ШУ")) == :reversible
+}
+
+test "two letters that share a capital are ambiguous only as capitals" {
+  expect verdict("Іі/i/I/I Ии/ı/I/I", "Іи") == :ambiguous
+  expect verdict("Іі/i/I/I Ии/ı/I/I", "іи") == :reversible
+}
+
+test "a spelling with no capital doesn't say whether its source was one" {
+  expect verdict("Сс/s/S/S Ьь/'/'/'", "Сь") == :ambiguous
+}
+
+test "no name is reversible if the table drops a letter" {
+  expect verdict("{digraphs} Ьь///", "Сьу") == :loses_letter
+  expect verdict("{digraphs} Ьь///", "Шу") == :ambiguous
+  expect verdict("{digraphs} Ьь///", "Су") == :could_hide_letter
+}
+
+// Every name of at most three of these letters.
+fn short_names(letters: Str) -> List<Text> {
+  var names: List<Text> = [""]
+  for _ in 0..3 {
+    names = [""] + names.flat_map(name => letters.char_list().map(letter => "{name}{letter}"))
+  }
+
+  names
+}
+
+const choices: List<Text> = ["a/A/A", "b/B/B", "ab/Ab/AB", "aa/Aa/AA", "ı/A/A", "'/'/'"]
+
+// Nothing is dropped, so a Latin text of three characters has no source that's longer.
+test "the ways back agree with converting every short name" {
+  table = table_of("Бб/{each(choices)} Гг/{each(choices)} Дд/{each(choices)}")
+  sources = short_names("БбГгДд")
+    .group_by(name => table.convert(name.char_list()) else panic("it's mapped"))
+  for written, names in sources {
+    is_reversible = table.reversibility(names[0].char_list(), written) is :reversible
+    if is_reversible { expect names.size == 1 }
+    if written.char_count() > 3 { continue }
+    found = table.ways_back(written, 1000)
+    expect is_reversible == (found.size == 1)
+    expect found.filter(way => table.convert(way.char_list()) == written).sorted() == names.sorted()
+
+    // Any other way back differs only in the form of a digraph's capital.
+    expect found.all(way => table.convert(way.char_list())?.upper_ascii() == written.upper_ascii())
+    if written == written.lower_ascii() { expect found.size == names.size }
+  }
+}

@@ -1,5 +1,6 @@
 // Finds the ways to read a text as a row of known pieces. If the pieces are s, h and sh, then
 // "sh" has two readings. A piece with no text is never part of a reading.
+part proofs/readings
 
 pub data Piece<T> { text: Text, meaning: T }
 
@@ -21,6 +22,18 @@ spec fn count_starting_with<T>(pieces: [Piece<T>], text: [u8], tried: Int) -> In
 
 pub spec fn true_count<T>(pieces: [Piece<T>], text: [u8]) -> Int {
   count_starting_with(pieces, text, pieces.size)
+}
+
+// Whether the text can be made by writing one piece for each of the meanings, in order.
+pub spec fn spells<T: Equal>(pieces: [Piece<T>], meanings: [T], text: [u8]) -> Bool {
+  decreases meanings.size
+
+  if meanings.size == 0 { return text.size == 0 }
+  any piece in pieces {
+    piece.meaning == meanings[0]
+      and text.starts_with(piece.text)
+      and spells(pieces, meanings[1..], text[piece.text.size..])
+  }
 }
 
 fn Piece.begins(self, text: [u8]) -> Bool { @text.size > 0 and text.starts_with(@text) }
