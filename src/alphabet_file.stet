@@ -1,0 +1,98 @@
+// Reads a file's letter order and capitalization pairs.
+import ./alphabet { Alphabet, Letter }
+import ./characters { Kind, UnicodeData }
+import ./sections { Invalid, Row }
+
+// The register's alphabet. Its signs are kept as they are by every table, and sort before letters.
+pub data Source { signs: List<Letter>, letters: List<Letter> }
+
+pub fn Source.alphabet(self) -> Alphabet { Alphabet(@signs + @letters) }
+
+// What a row lists.
+table Listed      | label: Str {
+  sign            | "a sign"
+  cyrillic_letter | "a Cyrillic letter"
+  latin_letter    | "a Latin letter"
+}
+
+// A Latin letter may include an accent, an apostrophe or the like.
+table may_contain(listed: Listed, kind: Kind) -> Bool {
+  :sign            | :other                    => true
+  :cyrillic_letter | :cyrillic                 => true
+  :latin_letter    | :latin or :mark or :other => true
+  _                | _                         => false
+}
+
+pub fn read_source(text: Str) -> Source {
+  rows = sections.read(text, [:letters, :signs])
+  for row in rows {
+    if row.words.first_where(word => word.char_count() != 1) is some(word) {
+      fail row.invalid("{word} is more than one character")
+    }
+  }
+
+  Source { signs: read_signs(rows), letters: read_letters(rows, :cyrillic_letter) }
+}
+
+// If one of the source's signs is a letter here, it's filed where this alphabet puts it.
+pub fn read_latin(rows: [Row], source: Source) -> Alphabet {
+  letters = read_letters(rows, :latin_letter)
+  signs = source.signs.filter(sign => not letters.any(letter => letter.small == sign.small))
+  Alphabet(signs + letters)
+}
+
+fn read_signs(rows: [Row]) -> List<Letter> {
+  var signs: List<Letter> = [Letter.caseless(" ")]
+  for row in rows.filter(row => row.section is :signs) {
+    check_characters(row, :sign)
+    for word in row.words {
+      if signs.has(Letter.caseless(word)) { fail row.invalid("{word} is listed twice") }
+      signs.push(Letter.caseless(word))
+    }
+  }
+
+  signs
+}
+
+fn read_letters(rows: [Row], listed: Listed) -> List<Letter> {
+  var letters = List<Letter>()
+  for row in rows.filter(row => row.section is :letters) {
+    check_characters(row, listed)
+    letter = match row.words {
+      [only] => Letter.caseless(only)
+      [capital, small] => Letter { capital, small }
+      [capital, small, all_caps] if listed is :latin_letter => Letter { capital, small, all_caps }
+      else => fail row.invalid("expected a capital and then its small letter")
+    }
+
+    // Latin letters may share a capital, as i and ı did in the alphabet of 2018.
+    for earlier in letters {
+      if row.words.has(earlier.small) { fail row.invalid("{earlier.small} is listed twice") }
+      shares_capital = earlier.capital == letter.capital and listed is :cyrillic_letter
+      if earlier.capital == letter.small or shares_capital {
+        fail row.invalid("{earlier.capital} is listed twice")
+      }
+    }
+
+    letters.push(letter)
+  }
+
+  if letters.is_empty() {
+    fail Invalid { line: none, message: "there's nothing under [letters]" }
+  }
+
+  letters
+}
+
+// A lookalike in an alphabet would hold good names, or hide a collision. So would a letter that
+// starts with an accent, which joins whatever is written before it.
+fn check_characters(row: Row, listed: Listed) {
+  for word in row.words {
+    for at, character in word.char_list() {
+      kind = UnicodeData.look_up(character).kind
+      if not may_contain(listed, kind) or (at == 0 and kind is :mark) {
+        fail row.invalid("{characters.describe(character)} isn't {listed.label}")
+      }
+    }
+  }
+}
