@@ -4,7 +4,7 @@ import ./characters { Kind, UnicodeData }
 import ./sections { Invalid, Row }
 
 // The register's alphabet. Its signs are kept as they are by every table, and sort before letters.
-pub data Source { signs: List<Letter>, letters: List<Letter> }
+pub type Source { pub readonly signs: List<Letter>, pub readonly letters: List<Letter> }
 
 pub fn Source.alphabet(self) -> Alphabet { Alphabet(@signs + @letters) }
 
