@@ -1,0 +1,21 @@
+fn summary(text: Str) -> List<Text> { read(text).map(place => "{place.id}={place.name}") }
+
+test "columns are found by name, however a spreadsheet saved them" {
+  expect summary("id,name\n7,Шу\n8,\"Ақсу, 2\"\n") == ["7=Шу", "8=Ақсу, 2"]
+  expect summary("\u{feff}Name;Region; ID\r\n Шу ;Жамбыл;7\r\n") == ["7=Шу"]
+}
+
+test "a place with no id is known by its line" {
+  expect summary("name\nШу;1\n\nІле;2") == ["line 2=Шу;1", "line 4=Іле;2"]
+  expect summary("id,name\n,Шу\n7,") == ["line 2=Шу", "7="]
+}
+
+test "an accent typed apart gives the same name" {
+  expect read("name\nАбаи\u{306}") == read("name\nАбай")
+}
+
+test "a damaged register is refused" {
+  expect read(each("", "Шу\nІле", "name,Name\nШу,Іле")) fails Invalid { .. }
+  expect read("id,name\n1,Шу\n2,Ақсу,2") fails Invalid { line: some(3), .. }
+  expect read("id,name\n1,\"Шу") fails Invalid { line: some(2), .. }
+}
