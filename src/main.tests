@@ -1,0 +1,78 @@
+// These tests run the real main, and the real Python, on a simulated machine.
+import server/scenarios { CommandResult, run_command, write_file }
+import ./samples { kazakh_text, text_2017, text_2018, text_2021 }
+
+fn with_samples(scene: fn()) {
+  scenarios.run(
+    main,
+    autostart: false,
+    files: [
+      ("kazakh", kazakh_text.bytes),
+      ("2017", text_2017.bytes),
+      ("2018", text_2018.bytes),
+      ("2021", text_2021.bytes),
+    ],
+    scene,
+  )
+}
+
+// Takes names with commas between them, and numbers them from 1.
+fn run_on(names: Str, arguments: Str) -> CommandResult {
+  var rows = "id,name\n"
+  for at, name in names.split(',').list() { rows.add("{at + 1},{name}\n") }
+  write_file("register", rows)
+  run_command("--source kazakh register {arguments}")
+}
+
+fn section_of(result: CommandResult, title: Str) -> Text {
+  expect result.exit_code == 0 and result.stderr == ""
+  found = result.stdout.split_text("\n\n").first_where(part => part.starts_with(title))
+  (found else panic("the report has every section")).trim_end()
+}
+
+fn refusal(message: Str) -> CommandResult {
+  CommandResult { exit_code: 2, stderr: "alphabet-impact: {message}\n" }
+}
+
+test "the index shows where each name was, and which have to be refiled" with scenarios {
+  with_samples(() => {
+    expect section_of(run_on("Мерке,Қазалы,Шу,Абаи\u{306},Орал", "2021"), "Index") == """
+      Index
+      No.  Was  Latin   Name    ID  Notes
+        1    1  Abai    Абай    4
+        2    3  Merke   Мерке   1
+        3    4  Oral    Орал    5
+        4    2  Qazaly  Қазалы  2   refile
+        5    5  Şu      Шу      3
+      """
+  })
+}
+
+test "a held name is listed with each of its reasons, and isn't in the index" with scenarios {
+  with_samples(() => {
+    result = run_on("Aягөз,Тараz,Шу\u{200b},Шу II,", "2021")
+    expect section_of(result, "Index") == "Index: none"
+    expect section_of(result, "Held") == """
+      Held for review
+      Name   ID  Reason
+      Aягөз  1   lookalike A (U+0041 LATIN CAPITAL LETTER A), perhaps for the Cyrillic А
+                 unmapped я (U+044F CYRILLIC SMALL LETTER YA)
+      Тараz  2   z (U+007A LATIN SMALL LETTER Z) in a Cyrillic word
+      Шу\u{200b}     3   unmapped U+200B ZERO WIDTH SPACE
+      Шу II  4   unmapped I (U+0049 LATIN CAPITAL LETTER I)
+             5   the name is blank
+      """
+  })
+}
+
+test "a mistake in any file is named, and no report is printed" with scenarios {
+  with_samples(() => {
+    write_file("twice", "[letters]\nA a\n[spellings]\nа a\nа a")
+    write_file("cp1251", [0xd8, 0xf3])
+    expect run_on("Шу", "2021 twice") == refusal("twice:5: а is spelled twice")
+    expect run_on("Шу", "2021 missing") == refusal("missing: no such file or folder")
+    expect run_on("\"Шу", "2021") == refusal("register:2: a quote isn't closed")
+    expect run_command("--source kazakh cp1251 2021") == refusal("cp1251: it isn't UTF-8 text")
+    expect run_on("Шу", "").exit_code == 2
+  })
+}
