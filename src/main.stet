@@ -1,4 +1,4 @@
-// alphabet-impact --source FILE REGISTER TABLE...
+// alphabet-impact --source FILE [--ways N] REGISTER TABLE...
 //
 // Reports what each proposed Latin alphabet would do to a register of Cyrillic place names.
 import cli
@@ -8,7 +8,7 @@ import ./alphabet_file
 import ./impact
 import ./proposal { Proposal }
 import ./register
-import ./report { Report }
+import ./report { Report, WayCount }
 import ./sections { Invalid }
 
 // Compares Cyrillic-to-Latin tables on a register of place names.
@@ -16,6 +16,7 @@ data Options {
   register: cli.File,  // a CSV file with a column called name, and perhaps one called id
   tables: TableFiles,  // a proposal's [letters] and [spellings]
   source: cli.File,    // the Cyrillic alphabet's [letters] and [signs]
+  ways: WayCount = 5,  // how many other ways back to list for a name
 }
 
 type TableFiles = List<cli.File> where it.size > 0
@@ -50,7 +51,7 @@ fn run(options: Options) {
     Report(file.text(), proposal, findings)
   })
 
-  for each_report in reports { print("\n{each_report.details()}") }
+  for each_report in reports { print("\n{each_report.details(options.ways)}") }
 }
 
 fn main() -> u8 {

@@ -39,11 +39,11 @@ test "the index shows where each name was, and which have to be refiled" with sc
     expect section_of(run_on("Мерке,Қазалы,Шу,Абаи\u{306},Орал", "2021"), "Index") == """
       Index
       No.  Was  Latin   Name    ID  Notes
-        1    1  Abai    Абай    4
-        2    3  Merke   Мерке   1
-        3    4  Oral    Орал    5
-        4    2  Qazaly  Қазалы  2   refile
-        5    5  Şu      Шу      3
+        1    1  Abai    Абай    4   ambiguous
+        2    3  Merke   Мерке   1   reversible
+        3    4  Oral    Орал    5   reversible
+        4    2  Qazaly  Қазалы  2   reversible, refile
+        5    5  Şu      Шу      3   reversible
       """
   })
 }
@@ -74,5 +74,53 @@ test "a mistake in any file is named, and no report is printed" with scenarios {
     expect run_on("\"Шу", "2021") == refusal("register:2: a quote isn't closed")
     expect run_command("--source kazakh cp1251 2021") == refusal("cp1251: it isn't UTF-8 text")
     expect run_on("Шу", "").exit_code == 2
+  })
+}
+
+test "names that merge are printed together, and marked in the index" with scenarios {
+  with_samples(() => {
+    result = run_on("Іле,Ашат,Орал,Асхат,Иле,Іле", "2018")
+    expect section_of(result, "Collisions") == """
+      Collisions
+      Latin  Name   ID
+      Ashat  Асхат  4
+             Ашат   2
+      Ile    Иле    5
+             Іле    1
+             Іле    6
+      """
+    expect section_of(result, "Index").count("ambiguous, merges") == 5
+  })
+}
+
+test "one name with its accent typed in two ways isn't a collision" with scenarios {
+  with_samples(() => {
+    expect section_of(run_on("Абай,Абаи\u{306}", "2021"), "Collisions") == "Collisions: none"
+  })
+}
+
+test "other ways back are listed, and a list that's cut short says so" with scenarios {
+  with_samples(() => {
+    expect section_of(run_on("Абай,Орал,Хантай", "2021 --ways 3"), "More") == """
+      More than one way back
+      Latin   Name    ID  Also reads as
+      Abai    Абай    1   Абаи
+      Hantai  Хантай  3   Хантаи | Һантаи | Һантай
+      """
+    expect section_of(run_on("Хантай", "2021 --ways 2"), "More")
+      .ends_with("  Хантаи | Һантаи | and more")
+    expect section_of(run_on("Һантай", "2021 --ways 1"), "More").ends_with("  Хантаи | and more")
+    expect run_on("Абай", "2021 --ways 0").exit_code == 2
+  })
+}
+
+test "a dropped letter gives every name another way back" with scenarios {
+  with_samples(() => {
+    expect section_of(run_on("Орал,Ульба", "2018"), "More") == """
+      More than one way back
+      Latin  Name   ID  Also reads as
+      Oral   Орал   1   the same, with ъ or ь added
+      Ýlba   Ульба  2   Улба
+      """
   })
 }

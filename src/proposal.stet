@@ -16,6 +16,12 @@ pub fn Proposal.read(text: Str, source: Source) -> Proposal {
   Proposal { alphabet, table: table_for(source, read_spellings(rows, source, alphabet)) }
 }
 
+pub fn Proposal.dropped_letters(self) -> List<Text> {
+  @table.spellings.filter_map((letter, spelling) => {
+    if spelling.usual.is_empty() and spelling.case is not :capital { "{letter}" } else { none }
+  })
+}
+
 // Returns the Latin for each small source letter that has a row.
 fn read_spellings(rows: [Row], source: Source, alphabet: Alphabet) -> Map<Text, Forms> {
   var spelled = Map<Text, Forms>()

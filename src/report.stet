@@ -1,42 +1,107 @@
 // Words the findings.
 import printf
 import ./characters { Lookalike, UnicodeData }
+import ./collisions
 import ./columns { Column, left, right }
-import ./impact { Impact }
+import ./conversion { Reversibility }
+import ./impact { Entry, Impact }
 import ./movement
 import ./proposal { Proposal }
+
+// How many other ways back to list for a name.
+pub type WayCount = Int where 1 <= it <= 1_000_000_000
 
 // What's reported about one proposal.
 pub type Report {
   title: Text,
   proposal: Proposal,
   impact: Impact,
+  collisions: List<List<Entry>>,
   is_refiled: List<Bool>,  // For each position in the index.
 }
 
 pub fn Report.new(title: Str, take proposal: Proposal, take impact: Impact) -> Report {
   is_refiled = movement.to_refile(impact.index)
-  Report { title: printf.replace_control_chars(title), proposal, impact, is_refiled }
+  Report {
+    title: printf.replace_control_chars(title),
+    proposal,
+    collisions: collisions.find(impact.entries),
+    impact,
+    is_refiled,
+  }
 }
 
-pub fn Report.details(self) -> Text {
-  ["== {@title} ==\n", @index_section(), @held_section()].join("\n")
+pub fn Report.details(self, max_ways: WayCount) -> Text {
+  [
+    "== {@title} ==\n",
+    @index_section(),
+    @collisions_section(),
+    @ways_back_section(max_ways),
+    @held_section(),
+  ].join("\n")
 }
 
 fn section(title: Str, layout: [Column], take rows: List<List<Text>>) -> Text {
   if rows.is_empty() { "{title}: none\n" } else { "{title}\n{columns.format(layout, rows)}" }
 }
 
+table verdict(reversibility: Reversibility) -> Str {
+  :reversible        => "reversible"
+  :loses_letter      => "loses a letter"
+  :ambiguous         => "ambiguous"
+  :could_hide_letter => "could hide a letter"
+}
+
 fn Report.index_section(self) -> Text {
+  merged = Set.of(@collisions.map(group => group[0].latin))
   var rows = List<List<Text>>()
   for position, was in @impact.index {
     entry = @impact.entries[was]
-    note = if @is_refiled[position] { "refile" } else { "" }
-    rows.push(["{position + 1}", "{was + 1}", entry.latin, entry.place.name, entry.place.id, note])
+    var notes = copy verdict(entry.reversibility)
+    if merged.has(entry.latin) { notes.add(", merges") }
+    if @is_refiled[position] { notes.add(", refile") }
+    rows.push(["{position + 1}", "{was + 1}", entry.latin, entry.place.name, entry.place.id, notes])
   }
 
   layout = [right("No."), right("Was"), left("Latin"), left("Name"), left("ID"), left("Notes")]
   section("Index", layout, rows)
+}
+
+fn Report.collisions_section(self) -> Text {
+  var rows = List<List<Text>>()
+  for group in @collisions {
+    for at, entry in group {
+      rows.push([if at == 0 { entry.latin } else { "" }, entry.place.name, entry.place.id])
+    }
+  }
+
+  section("Collisions", [left("Latin"), left("Name"), left("ID")], rows)
+}
+
+fn Report.ways_back_section(self, max_ways: WayCount) -> Text {
+  dropped = @proposal.dropped_letters().join(" or ")
+  var rows = List<List<Text>>()
+  for was in @impact.index {
+    entry = @impact.entries[was]
+    others = match entry.reversibility {
+      :reversible => continue
+      :ambiguous | :loses_letter => @other_ways_back(entry, max_ways)
+      :could_hide_letter => "the same, with {dropped} added"
+    }
+
+    rows.push([entry.latin, entry.place.name, entry.place.id, others])
+  }
+
+  layout = [left("Latin"), left("Name"), left("ID"), left("Also reads as")]
+  section("More than one way back", layout, rows)
+}
+
+fn Report.other_ways_back(self, entry: Entry, max_ways: WayCount) -> Text {
+  // One may be the name itself, and one more shows whether the list is complete.
+  found = @proposal.table.ways_back(entry.latin, max_ways + 2)
+  others = found.filter(way => way != entry.place.name)
+  listed = others.first_items(max_ways).join(" | ")
+  if others.size > max_ways { "{listed} | and more" } else { listed }
 }
 
 fn Report.held_section(self) -> Text {
