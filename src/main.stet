@@ -51,6 +51,7 @@ fn run(options: Options) {
     Report(file.text(), proposal, findings)
   })
 
+  print(report.comparison(reports))
   for each_report in reports { print("\n{each_report.details(options.ways)}") }
 }
 

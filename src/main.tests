@@ -124,3 +124,39 @@ test "a dropped letter gives every name another way back" with scenarios {
       """
   })
 }
+
+test "the tables are compared side by side" with scenarios {
+  with_samples(() => {
+    expect section_of(run_on("Абай,Асхат,Ашат,Аягөз,Орал,Іле", "2017 2018 2021"), "Comparison")
+      == """
+        Comparison
+        Table  Converted  Held  Merged  Reversible  Not reversible  Moved  To refile
+        2017           5     1       0           3               2      2          1
+        2018           6     0       2           0               6      5          2
+        2021           5     1       0           3               2      2          1
+        2018 drops ъ and ь, so no name is reversible. For 1 name, that is the only doubt.
+        """
+  })
+}
+
+test "a register with no names has a report with nothing in it" with scenarios {
+  with_samples(() => {
+    write_file("empty", "name\n")
+    expect run_command("--source kazakh empty 2021").stdout == """
+      Comparison
+      Table  Converted  Held  Merged  Reversible  Not reversible  Moved  To refile
+      2021           0     0       0           0               0      0          0
+
+      == 2021 ==
+
+      Index: none
+
+      Collisions: none
+
+      More than one way back: none
+
+      Held for review: none
+
+      """
+  })
+}

@@ -31,6 +31,52 @@ pub fn Report.new(title: Str, take proposal: Proposal, take impact: Impact) -> R
   }
 }
 
+// Sets the proposals side by side.
+pub fn comparison(reports: [Report]) -> Text {
+  layout = [
+    left("Table"),
+    right("Converted"),
+    right("Held"),
+    right("Merged"),
+    right("Reversible"),
+    right("Not reversible"),
+    right("Moved"),
+    right("To refile"),
+  ]
+  section("Comparison", layout, reports.map(report => report.totals()))
+    + reports.filter_map(report => report.note_on_dropped()).join("")
+}
+
+fn Report.totals(self) -> List<Text> {
+  converted = @impact.entries.size
+  reversible = @impact.entries.count(entry => entry.reversibility is :reversible)
+  merged = @collisions.sum(group => group.size)
+  refiled = @is_refiled.count(is_refiled => is_refiled)
+  var moved = 0
+  for position, was in @impact.index {
+    if position != was { moved += 1 }
+  }
+
+  counts = [
+    converted,
+    @impact.held.size,
+    merged,
+    reversible,
+    converted - reversible,
+    moved,
+    refiled,
+  ]
+  [@title] + counts.map(count => "{count}")
+}
+
+fn Report.note_on_dropped(self) -> Text? {
+  dropped = @proposal.dropped_letters()
+  if dropped.is_empty() { return none }
+  only_doubt = @impact.entries.count(entry => entry.reversibility is :could_hide_letter)
+  "{@title} drops {dropped.join(" and ")}, so no name is reversible. "
+    + "For {only_doubt.with_noun("name", "names")}, that is the only doubt.\n"
+}
+
 pub fn Report.details(self, max_ways: WayCount) -> Text {
   [
     "== {@title} ==\n",
