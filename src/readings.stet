@@ -36,7 +36,10 @@ pub spec fn spells<T: Equal>(pieces: [Piece<T>], meanings: [T], text: [u8]) -> B
   }
 }
 
-fn Piece.begins(self, text: [u8]) -> Bool { @text.size > 0 and text.starts_with(@text) }
+// Most pieces differ in their first byte, which is much quicker to test.
+fn Piece.begins(self, text: [u8]) -> Bool {
+  0 < @text.size <= text.size and @text[0] == text[0] and text.starts_with(@text)
+}
 
 // For each position in the text, counts the readings of what follows it, up to the limit.
 fn count_suffixes<T>(pieces: [Piece<T>], text: [u8], limit: Limit) -> List<Int> {
