@@ -1,4 +1,5 @@
 // A supplied alphabet, which alone decides order and capitals.
+import ./characters { UnicodeData }
 import ./readings { Piece }
 
 // A letter may be several characters, as Sh is. `all_caps` is its form in a word that's written
@@ -39,7 +40,8 @@ fn all_caps(letter: Letter, letters: [Letter]) -> Text {
     text.add(letters.first_where(other => other.small == alone)?.capital else alone)
   }
 
-  text
+  // A capital may join an accent that its small letter can't.
+  UnicodeData.normalize(text)
 }
 
 // Returns the place of each of the text's letters, or none if it isn't written in this alphabet.

@@ -56,3 +56,7 @@ test "an all-caps form may be given" {
 test "only a row of small letters has forms" {
   expect capitals("A/a", each("b", "A", "aA")) is none
 }
+
+test "an all-caps form has its accents joined, so that it can't hide a collision" {
+  expect capitals("I/ı Aı\u{301}/aı\u{301}", "aı\u{301}") == "Aı\u{301} A\u{cd}"
+}
