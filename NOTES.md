@@ -14,3 +14,19 @@
 5. An index follows the supplied letter order.
 6. No name goes missing: under each table, it's either in the index or held for review.
 7. How an accent was typed, as one character or as two, makes no difference.
+
+## Other rules
+- A capital with a spelling of several letters is all capitals (SH) if a capital follows it, or if one comes before it and no small letter follows. Otherwise it's Sh.
+- On the way back, both Sh and SH are read as Ш wherever they stand. That can only withhold the verdict "reversible", as from СХ when Ш is sh.
+- Capitals are part of a source spelling. If Ь and ь both become an apostrophe, a name with either is ambiguous.
+- The listed ways back leave out the endless ones that add a dropped letter.
+- Places that already have the same name aren't a collision, but they're all listed if a different name joins them.
+- A held name is in neither that table's old index nor its new one, so holding it moves nothing. It's in no collision either.
+- Order ignores capitals. The space comes first, then the signs as they're listed, and then the letters. Digits are compared one at a time, so 10 is before 2.
+- A Latin name is filed as it's read: sh is the letter Sh, if there is one, even where it came from с and х. A capital that two letters share is filed under the earlier.
+- Names that tie keep their order from the register in the old index, and from the old index in the new one.
+- Where several sets of names to refile are equally small, as when two neighbors swap, one of them is marked.
+- A Latin word that stands apart, as in Алматы II, is held as unmapped, and isn't called a lookalike.
+- Spaces around a name are ignored. A place with no id is known by its line.
+- The register's header decides its separator: a comma, a semicolon, a tab or a bar.
+- A source alphabet with a Latin letter in it is refused, and so is a Latin alphabet with a Cyrillic one.
