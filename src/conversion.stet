@@ -48,6 +48,7 @@ pub fn Table.convert(self, name: [Char]) -> Text? {
 
   var latin = ""
   for at, character in name {
+    // What's written so far is one piece for each character so far.
     invariant readings.spells(@pieces, name[..at], latin)
 
     spelling = try @spellings.get(character)
@@ -57,7 +58,6 @@ pub fn Table.convert(self, name: [Char]) -> Text? {
       meaning: character,
     })
 
-    prove name[..at + 1] == name[..at] + [character]
     latin.add(written)
   }
 

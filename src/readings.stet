@@ -48,7 +48,6 @@ fn count_suffixes<T>(pieces: [Piece<T>], text: [u8], limit: Limit) -> List<Int> 
 
   var counts = List.filled(text.size + 1, 1)
   for at in reverse 0..text.size {
-    invariant counts.size == text.size + 1
     invariant every done in at..=text.size {
       counts[done] == min(true_count(pieces, text[done..]), limit)
     }

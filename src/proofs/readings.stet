@@ -14,9 +14,6 @@ pub proof fn spells_one_more<T: Equal>(
   if meanings.size > 0 {
     first = pieces[first_piece(pieces, meanings, text)]
     spells_one_more(pieces, meanings[1..], text[first.text.size..], last)
-    prove (meanings + [last.meaning])[1..] == meanings[1..] + [last.meaning]
-    prove (text + last.text.bytes)[first.text.size..] == text[first.text.size..] + last.text.bytes
-    prove (text + last.text.bytes).starts_with(first.text)
   }
 }
 
@@ -36,23 +33,6 @@ spec fn first_piece<T: Equal>(pieces: [Piece<T>], meanings: [T], text: [u8]) -> 
   pieces.find_where(piece => leads(pieces, piece, meanings, text)) else 0
 }
 
-// The number of readings that start with the piece at `index`.
-spec fn count_through<T>(pieces: [Piece<T>], text: [u8], index: Int) -> Int {
-  piece = pieces.get(index) else return 0
-  if piece.text.size == 0 or not text.starts_with(piece.text) { return 0 }
-  true_count(pieces, text[piece.text.size..])
-}
-
-proof fn counts_add_up<T>(pieces: [Piece<T>], text: [u8], tried: Int, one: Int, other: Int) {
-  require text.size > 0, 0 <= tried <= pieces.size
-  decreases tried
-  claim count_starting_with(pieces, text, tried)
-    >= (if one < tried { count_through(pieces, text, one) } else { 0 })
-      + (if other < tried and other != one { count_through(pieces, text, other) } else { 0 })
-
-  if tried > 0 { counts_add_up(pieces, text, tried - 1, one, other) }
-}
-
 proof fn one_is_counted<T: Equal>(pieces: [Piece<T>], meanings: [T], text: [u8]) {
   require every piece in pieces { piece.text.size > 0 }
   require spells(pieces, meanings, text)
@@ -62,7 +42,6 @@ proof fn one_is_counted<T: Equal>(pieces: [Piece<T>], meanings: [T], text: [u8])
   if meanings.size > 0 {
     index = first_piece(pieces, meanings, text)
     one_is_counted(pieces, meanings[1..], text[pieces[index].text.size..])
-    counts_add_up(pieces, text, pieces.size, index, index)
   }
 }
 
@@ -75,10 +54,7 @@ pub proof fn two_are_counted<T: Equal>(pieces: [Piece<T>], one: [T], other: [T],
 
   i = first_piece(pieces, one, text)
   j = first_piece(pieces, other, text)
-  prove one.size > 0 and other.size > 0
-  counts_add_up(pieces, text, pieces.size, i, j)
   if i == j {
-    prove one == [one[0]] + one[1..] and other == [other[0]] + other[1..]
     two_are_counted(pieces, one[1..], other[1..], text[pieces[i].text.size..])
   } else {
     one_is_counted(pieces, one[1..], text[pieces[i].text.size..])
