@@ -36,7 +36,7 @@ fn load<T: Owned>(file: cli.File, parse: fn(Str) -> T fails Invalid) -> T {
 }
 
 fn print(text: Str) {
-  io.write_stdout(text) catch e {
+  io.with_stdout(add => add(text)) catch e {
     fail Failure.output_lost("the report is incomplete: {e.unquoted()}")
   }
 }

@@ -1,5 +1,5 @@
 // These tests run the real main, and the real Python, on a simulated machine.
-import server/scenarios { CommandResult, run_command, write_file }
+import server/scenarios { CommandResult, run_command, start_command, write_file }
 import ./samples { kazakh_text, text_2017, text_2018, text_2021 }
 
 fn with_samples(scene: fn()) {
@@ -158,5 +158,14 @@ test "a register with no names has a report with nothing in it" with scenarios {
       Held for review: none
 
       """
+  })
+}
+
+test "a reader that stops early, as head does, ends the command with 141" with scenarios {
+  with_samples(() => {
+    write_file("register", "name\nШу\n")
+    process = start_command("--source kazakh register 2021")
+    process.close_output()
+    expect process.wait_for_exit(1m) == 141
   })
 }
