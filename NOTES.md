@@ -4,7 +4,7 @@
 - **Is a "source spelling" any string of the source alphabet, or only a name in the register?** Taken as any string, since whoever converts a name back may not have the register. So under a table that drops a letter, such as ь, no name is reversible: the letter could have stood anywhere. The report counts apart the names for which that is the only doubt.
 - **Do tables need rules for groups of letters, such as ия, or for a place in the word?** Taken as no. A table spells one Cyrillic letter at a time, and a row for several is refused.
 - **Should a Latin lookalike be corrected?** Taken as no. The name is held, and the report suggests the Cyrillic letter.
-- **Are Shu and SHU identical?** Taken as no. Names collide when their Latin spellings match exactly, capitals included.
+- **Are Shu and SHU identical?** Taken as no. Names collide when their Latin spellings match exactly, capitals included. Only spaces around them are ignored, such as the one that's left when the ь of Тобол ь is dropped.
 
 ## Rules that must always hold
 1. A name is called reversible only when exactly one source spelling produces it.
@@ -21,6 +21,7 @@
 - Capitals are part of a source spelling. If Ь and ь both become an apostrophe, a name with either is ambiguous.
 - The listed ways back leave out the endless ones that add a dropped letter.
 - Places that already have the same name aren't a collision, but they're all listed if a different name joins them.
+- Names that lose all their letters collide under the label (blank).
 - A held name is in neither that table's old index nor its new one, so holding it moves nothing. It's in no collision either.
 - Order ignores capitals. The space comes first, then the signs as they're listed, and then the letters. Digits are compared one at a time, so 10 is before 2.
 - A Latin name is filed as it's read: sh is the letter Sh, if there is one, even where it came from с and х. A capital that two letters share is filed under the earlier.

@@ -93,6 +93,21 @@ test "names that merge are printed together, and marked in the index" with scena
   })
 }
 
+test "names merge though a dropped word leaves a space, or nothing at all" with scenarios {
+  with_samples(() => {
+    result = run_on("Ь,Тобол ь,Ъ,Тобол", "2018")
+    expect section_of(result, "Collisions") == """
+      Collisions
+      Latin    Name     ID
+      Tobol    Тобол    4
+               Тобол ь  2
+      (blank)  Ъ        3
+               Ь        1
+      """
+    expect section_of(result, "Index").count(", merges") == 4
+  })
+}
+
 test "one name with its accent typed in two ways isn't a collision" with scenarios {
   with_samples(() => {
     expect section_of(run_on("Абай,Абаи\u{306}", "2021"), "Collisions") == "Collisions: none"

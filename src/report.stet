@@ -99,12 +99,12 @@ table verdict(reversibility: Reversibility) -> Str {
 }
 
 fn Report.index_section(self) -> Text {
-  merged = Set.of(@collisions.map(group => group[0].latin))
+  merged = Set.of(@collisions.map(group => group[0].new_name()))
   var rows = List<List<Text>>()
   for position, was in @impact.index {
     entry = @impact.entries[was]
     var notes = copy verdict(entry.reversibility)
-    if merged.has(entry.latin) { notes.add(", merges") }
+    if merged.has(entry.new_name()) { notes.add(", merges") }
     if @is_refiled[position] { notes.add(", refile") }
     rows.push(["{position + 1}", "{was + 1}", entry.latin, entry.place.name, entry.place.id, notes])
   }
@@ -117,11 +117,16 @@ fn Report.collisions_section(self) -> Text {
   var rows = List<List<Text>>()
   for group in @collisions {
     for at, entry in group {
-      rows.push([if at == 0 { entry.latin } else { "" }, entry.place.name, entry.place.id])
+      rows.push([if at == 0 { group_label(entry) } else { "" }, entry.place.name, entry.place.id])
     }
   }
 
   section("Collisions", [left("Latin"), left("Name"), left("ID")], rows)
+}
+
+// An empty cell would seem to continue the group above it.
+fn group_label(first: Entry) -> Text {
+  if first.new_name().is_empty() { "(blank)" } else { first.new_name() }
 }
 
 fn Report.ways_back_section(self, max_ways: WayCount) -> Text {

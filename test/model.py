@@ -145,7 +145,7 @@ class Findings:
 
         groups = defaultdict(list)
         for place in old:
-            groups[self.latin[place]].append(place)
+            groups[self.latin[place].strip()].append(place)
         self.collisions = {
             latin: group for latin, group in groups.items() if len({p.name for p in group}) > 1
         }
@@ -189,7 +189,7 @@ class Findings:
 
     def check_collisions(self, section):
         expected = [
-            ["" if at else latin, place.name, place.id]
+            ["" if at else latin or "(blank)", place.name, place.id]
             for latin, group in self.collisions.items()
             for at, place in enumerate(group)
         ]
