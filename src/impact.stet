@@ -50,6 +50,8 @@ pub fn assess(places: [Place], source: Alphabet, proposal: Proposal) -> Impact {
 
   var held = List<Place>(), entries = List<Entry>()
   for place in places {
+    invariant every entry in entries { proposal.alphabet.sort_key(entry.latin) == entry.sort_key }
+
     match entry_for(place, proposal) {
       some(entry) => entries.push(entry)
       none => held.push(place)

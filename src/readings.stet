@@ -36,6 +36,21 @@ pub spec fn spells<T: Equal>(pieces: [Piece<T>], meanings: [T], text: [u8]) -> B
   }
 }
 
+// Whether some reading of the text starts with this piece.
+pub spec fn opens<T>(pieces: [Piece<T>], piece: Piece<T>, text: [u8]) -> Bool {
+  piece.text.size > 0
+    and text.starts_with(piece.text)
+    and true_count(pieces, text[piece.text.size..]) > 0
+}
+
+// The reading that takes the earliest piece it can at each step.
+pub spec fn first_reading<T: Copy>(pieces: [Piece<T>], text: [u8]) -> [T] {
+  decreases text.size
+
+  first = pieces.first_where(piece => opens(pieces, piece, text)) else return []
+  [first.meaning] + first_reading(pieces, text[first.text.size..])
+}
+
 // Most pieces differ in their first byte, which is much quicker to test.
 fn Piece.begins(self, text: [u8]) -> Bool {
   0 < @text.size <= text.size and @text[0] == text[0] and text.starts_with(@text)
@@ -72,17 +87,55 @@ pub fn count<T>(pieces: [Piece<T>], text: [u8], limit: Limit) -> Int {
 }
 
 // Returns the meanings of the first readings, up to the limit. Earlier pieces are preferred.
-pub fn list<T: Copy>(pieces: [Piece<T>], text: [u8], limit: Limit) -> List<List<T>> {
+pub fn list<T: Copy + Equal>(pieces: [Piece<T>], text: [u8], limit: Limit) -> List<List<T>> {
+  claim never panics
+  claim terminates
+  claim result.size == min(true_count(pieces, text), limit)
+  claim every meanings in result { spells(pieces, meanings, text) }
+  claim if result.size > 0 { result[0] == first_reading(pieces, text) }
+
   counts = count_suffixes(pieces, text, limit)
   List.filled_by(counts[0], number => nth_reading(pieces, text, counts, number))
 }
 
 // The counts say how many readings each piece leads to, so this never has to backtrack.
-fn nth_reading<T: Copy>(pieces: [Piece<T>], text: [u8], counts: [Int], number: Int) -> List<T> {
+fn nth_reading<T: Copy + Equal>(
+  pieces: [Piece<T>],
+  text: [u8],
+  counts: [Int],
+  number: Int,
+) -> List<T> {
+  proved require counts.size == text.size + 1 and 0 <= number < counts[0]
+
+  // A count only has to be exact as far as `number`.
+  proved require every at in 0..=text.size {
+    min(counts[at], number + 1) == min(true_count(pieces, text[at..]), number + 1)
+  }
+
+  claim never panics
+  claim terminates
+  claim spells(pieces, result, text)
+  claim if number == 0 { result == first_reading(pieces, text) }
+
   var meanings = List<T>(), at = 0, to_skip = number
   while at < text.size {
+    decreases text.size - at
+    invariant 0 <= at <= text.size and meanings.size <= at
+    invariant 0 <= to_skip <= number and to_skip < true_count(pieces, text[at..])
+    invariant spells(pieces, meanings, text[..at])
+    invariant if number == 0 {
+      meanings + first_reading(pieces, text[at..]) == first_reading(pieces, text)
+    }
+
+    spec wanted = to_skip
     var chosen: Int? = none
     for index, piece in pieces {
+      invariant chosen is none
+      invariant 0 <= to_skip and to_skip == wanted - count_starting_with(pieces, text[at..], index)
+      invariant if number == 0 {
+        every earlier in 0..index { not opens(pieces, pieces[earlier], text[at..]) }
+      }
+
       if not piece.begins(text[at..]) { continue }
       onward = counts[at + piece.text.size]
       if to_skip < onward {
@@ -94,6 +147,13 @@ fn nth_reading<T: Copy>(pieces: [Piece<T>], text: [u8], counts: [Int], number: I
     }
 
     next = pieces[chosen else panic("a reading that was counted can be found")]
+    proof spells_one_more(pieces, meanings, text[..at], next)
+    prove text[..at] + next.text.bytes == text[..at + next.text.size]
+    prove if number == 0 {
+      first_reading(pieces, text[at..])
+        == [next.meaning] + first_reading(pieces, text[at + next.text.size..])
+    }
+
     meanings.push(next.meaning)
     at += next.text.size
   }
