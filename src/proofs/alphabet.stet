@@ -1,0 +1,72 @@
+// Shows that searching an alphabet's `places` finds what its letters alone define.
+part of alphabet
+
+spec fn has_text(places: [Piece<Int>], text: [u8]) -> Bool {
+  any piece in places { piece.text == text }
+}
+
+spec fn has_forms(places: [Piece<Int>], forms: Forms) -> Bool {
+  has_text(places, forms.small)
+    and has_text(places, forms.capitalized)
+    and has_text(places, forms.all_caps)
+}
+
+spec fn lists_each_form(places: [Piece<Int>], written: [Forms]) -> Bool {
+  (every piece in places { place_of(written, piece.text) == piece.meaning })
+    and (every forms in written { has_forms(places, forms) })
+    and every j in 0..places.size {
+      every i in 0..j { places[i].text.size >= places[j].text.size }
+    }
+}
+
+proof fn counts_what_it_can_write(alphabet: Alphabet, text: [u8]) {
+  decreases text.size
+  claim alphabet.can_write(text) == (readings.true_count(alphabet.places, text) > 0)
+
+  readings.counted_if_opened(alphabet.places, text)
+  prove every size in 1..=text.size {
+    alphabet.can_write(text[size..]) == (readings.true_count(alphabet.places, text[size..]) > 0)
+  } by {
+    counts_what_it_can_write(alphabet, text[size..])
+  }
+
+  prove every size in 1..=text.size {
+    (place_of(alphabet.written, text[..size]) is not none)
+      == has_text(alphabet.places, text[..size])
+  }
+
+  prove every piece in alphabet.places {
+    if readings.opens(alphabet.places, piece, text) { alphabet.fits(text, piece.text.size) }
+  }
+}
+
+proof fn opens_if_it_fits(alphabet: Alphabet, piece: Piece<Int>, text: [u8]) {
+  require alphabet.places.has(piece), text.starts_with(piece.text)
+  claim readings.opens(alphabet.places, piece, text) == alphabet.fits(text, piece.text.size)
+
+  counts_what_it_can_write(alphabet, text[piece.text.size..])
+  prove text[..piece.text.size] == piece.text
+}
+
+proof fn reads_longest_first(alphabet: Alphabet, text: [u8]) {
+  decreases text.size
+  claim readings.first_reading(alphabet.places, text) == alphabet.filing(text)
+
+  places = alphabet.places
+  size = alphabet.longest_fit(text, text.size)
+  first = places.find_where(piece => readings.opens(places, piece, text))
+  if first is some(at) {
+    opens_if_it_fits(alphabet, places[at], text)
+    prove 0 < places[at].text.size <= size
+  }
+
+  if size > 0 {
+    prove has_text(places, text[..size])
+    if places.find_where(piece => piece.text == text[..size]) is some(longest) {
+      opens_if_it_fits(alphabet, places[longest], text)
+      prove readings.opens(places, places[longest], text)
+      prove first is some(at) and at <= longest and places[at].text == text[..size]
+      reads_longest_first(alphabet, text[size..])
+    }
+  }
+}
