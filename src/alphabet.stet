@@ -74,6 +74,9 @@ pub spec fn Alphabet.filing(self, text: [u8]) -> [Int] {
 
 pub fn Alphabet.new(take letters: List<Letter>) -> Alphabet {
   claim result.letters == old letters
+  claim every at, letter in result.letters {
+    is_all_caps(result.written[at].all_caps, letter, result.letters)
+  }
 
   written = letters.map(letter => Forms {
     small: letter.small,
@@ -101,10 +104,33 @@ fn places_of(written: [Forms]) -> List<Piece<Int>> {
   places
 }
 
+// Each small letter in the text is replaced by the capital that it's paired with.
+spec fn raised(text: [Char], letters: [Letter]) -> [u8] {
+  text.flat_map(character => match letters.first_where(letter => letter.small == "{character}") {
+    some(letter) => letter.capital.bytes
+    none => "{character}".bytes
+  })
+}
+
+spec fn is_all_caps(form: Str, letter: Letter, letters: [Letter]) -> Bool {
+  if letter.all_caps is some(given) {
+    form == given
+  } else {
+    any UnicodeData.normalize(text) returned joined {
+      text == raised(letter.capital.chars.remaining(), letters) and joined == form
+    }
+  }
+}
+
 fn all_caps(letter: Letter, letters: [Letter]) -> Text {
+  claim is_all_caps(result, letter, letters)
+
   if letter.all_caps is some(given) { return given }
   var text = ""
-  for character in letter.capital.chars {
+  capital = letter.capital.char_list()
+  for at, character in capital {
+    invariant text == raised(capital[..at], letters)
+
     alone = "{character}"
     text.add(letters.first_where(other => other.small == alone)?.capital else alone)
   }
@@ -144,10 +170,49 @@ pub proof fn filing_spells_text(alphabet: Alphabet, text: [u8]) {
   if size > 0 { filing_spells_text(alphabet, text[size..]) }
 }
 
-// Returns none unless the text is a row of this alphabet's small letters.
+spec fn Alphabet.forms_at(self, place: Int) -> Forms { @written.get(place) else Forms {} }
+
+spec fn Alphabet.in_small(self, key: [Int]) -> [u8] {
+  key.flat_map(place => @forms_at(place).small.bytes)
+}
+
+spec fn Alphabet.in_all_caps(self, key: [Int]) -> [u8] {
+  key.flat_map(place => @forms_at(place).all_caps.bytes)
+}
+
+// The capital goes on the first letter that has one.
+spec fn Alphabet.capitalized(self, key: [Int]) -> [u8] {
+  first = key.find_where(place => @forms_at(place).capitalized != @forms_at(place).small)
+    else return @in_small(key)
+  @in_small(key[..first]) + @forms_at(key[first]).capitalized.bytes + @in_small(key[first + 1..])
+}
+
+// Whether the text is a row of this alphabet's small letters.
+pub spec fn Alphabet.is_small(self, text: [u8]) -> Bool {
+  @can_write(text) and @in_small(@filing(text)) == text
+}
+
+// Whether these are the forms that the supplied pairs give a row of small letters.
+pub spec fn Alphabet.gives(self, small: [u8], forms: Forms) -> Bool {
+  @is_small(small)
+    and forms.small == small
+    and forms.capitalized == @capitalized(@filing(small))
+    and forms.all_caps == @in_all_caps(@filing(small))
+}
+
 pub fn Alphabet.forms(self, small: Str) -> Forms? {
+  claim (result is not none) == @is_small(small)
+  claim if result is some(forms) { @gives(small, forms) }
+
+  key = try @sort_key(small)
   var forms = Forms {}, needs_capital = true
-  for place in try @sort_key(small) {
+  for at, place in key {
+    invariant forms.small == @in_small(key[..at])
+    invariant forms.capitalized == @capitalized(key[..at])
+    invariant forms.all_caps == @in_all_caps(key[..at])
+    invariant needs_capital
+      == key[..at].all(done => @forms_at(done).capitalized == @forms_at(done).small)
+
     letter = @letters[place]
     forms.small.add(letter.small)
     forms.capitalized.add(if needs_capital { letter.capital } else { letter.small })

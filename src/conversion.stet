@@ -41,15 +41,34 @@ fn Table.is_among_capitals(self, name: [Char], at: Size) -> Bool {
   }
 }
 
+spec fn Table.has_case(self, name: [Char], at: Int, case: Case) -> Bool {
+  0 <= at < name.size and @spellings.get(name[at]) is some(spelling) and spelling.case == case
+}
+
+// It's SH if a capital follows, or if one comes before and no small letter follows. Else it's Sh.
+spec fn Table.latin_at(self, name: [Char], at: Int) -> [u8] {
+  character = name.get(at) else return []
+  spelling = @spellings.get(character) else return []
+  is_all_caps = @has_case(name, at + 1, :capital)
+    or (@has_case(name, at - 1, :capital) and not @has_case(name, at + 1, :small))
+  if is_all_caps { spelling.among_capitals.bytes } else { spelling.usual.bytes }
+}
+
+pub spec fn Table.latin_of(self, name: [Char]) -> [u8] {
+  range_list(0, name.size).flat_map(at => @latin_at(name, at))
+}
+
 pub fn Table.convert(self, name: [Char]) -> Text? {
   // A name is converted exactly when all of it is mapped.
   claim (result is not none) == every character in name { @spellings.has(character) }
+  claim if result is some(text) { text == @latin_of(name) }
   claim if result is some(text) { readings.spells(@pieces, name, text) }
 
   var latin = ""
   for at, character in name {
     // What's written so far is one piece for each character so far.
     invariant readings.spells(@pieces, name[..at], latin)
+    invariant latin == range_list(0, at).flat_map(done => @latin_at(name, done))
 
     spelling = try @spellings.get(character)
     written = if @is_among_capitals(name, at) { spelling.among_capitals } else { spelling.usual }
