@@ -6,7 +6,11 @@ import ./sections { Invalid, Row }
 // The register's alphabet. Its signs are kept as they are by every table, and sort before letters.
 pub type Source { pub readonly signs: List<Letter>, pub readonly letters: List<Letter> }
 
-pub fn Source.alphabet(self) -> Alphabet { Alphabet(@signs + @letters) }
+pub fn Source.alphabet(self) -> Alphabet {
+  claim result.letters == @signs + @letters
+
+  Alphabet(@signs + @letters)
+}
 
 // What a row lists.
 table Listed      | label: Str {
@@ -23,7 +27,39 @@ table may_contain(listed: Listed, kind: Kind) -> Bool {
   _                | _                         => false
 }
 
+// The signs are the space, and then the words under [signs], in order.
+spec fn are_signs_of(signs: [Letter], rows: [Row]) -> Bool {
+  are_signs_for(signs, rows.filter(row => row.section is :signs).flat_map(row => row.words))
+}
+
+spec fn are_signs_for(signs: [Letter], words: [Text]) -> Bool {
+  signs
+    == [Letter { capital: " ", small: " " }]
+      + words.map(word => Letter { capital: word, small: word })
+}
+
+spec fn is_letter_of(letter: Letter, row: Row) -> Bool {
+  match row.words {
+    [only] => letter == Letter { capital: only, small: only }
+    [capital, small] => letter == Letter { capital, small }
+    [capital, small, all_caps] => letter == Letter { capital, small, all_caps }
+    else => false
+  }
+}
+
+// There's one letter for each row under [letters], in order.
+spec fn are_letters_of(letters: [Letter], rows: [Row]) -> Bool {
+  listed = rows.filter(row => row.section is :letters)
+  letters.size == listed.size and every at, row in listed { is_letter_of(letters[at], row) }
+}
+
 pub fn read_source(text: Str) -> Source {
+  claim if succeeds {
+    any sections.read(from, _) returned rows {
+      from == text and are_signs_of(result.signs, rows) and are_letters_of(result.letters, rows)
+    }
+  }
+
   rows = sections.read(text, [:letters, :signs])
   for row in rows {
     if row.words.first_where(word => word.char_count() != 1) is some(word) {
@@ -34,18 +70,36 @@ pub fn read_source(text: Str) -> Source {
   Source { signs: read_signs(rows), letters: read_letters(rows, :cyrillic_letter) }
 }
 
-// If one of the source's signs is a letter here, it's filed where this alphabet puts it.
+// The source's signs come first. If one is a letter here, it's filed where this alphabet puts it.
+pub spec fn is_latin_of(alphabet: Alphabet, rows: [Row], source: Source) -> Bool {
+  letters = alphabet.letters.last_items(rows.filter(row => row.section is :letters).size)
+  signs = source.signs.filter(sign => not letters.any(letter => letter.small == sign.small))
+  are_letters_of(letters, rows) and alphabet.letters == signs + letters
+}
+
 pub fn read_latin(rows: [Row], source: Source) -> Alphabet {
+  claim if succeeds { is_latin_of(result, rows, source) }
+
   letters = read_letters(rows, :latin_letter)
   signs = source.signs.filter(sign => not letters.any(letter => letter.small == sign.small))
   Alphabet(signs + letters)
 }
 
 fn read_signs(rows: [Row]) -> List<Letter> {
+  claim if succeeds { are_signs_of(result, rows) }
+
   var signs: List<Letter> = [Letter.caseless(" ")]
-  for row in rows.filter(row => row.section is :signs) {
+  sign_rows = rows.filter(row => row.section is :signs)
+  for done, row in sign_rows {
+    invariant are_signs_for(signs, sign_rows[..done].flat_map(earlier => earlier.words))
+
     check_characters(row, :sign)
-    for word in row.words {
+    for at, word in row.words {
+      invariant are_signs_for(
+        signs,
+        sign_rows[..done].flat_map(earlier => earlier.words) + row.words[..at],
+      )
+
       if signs.has(Letter.caseless(word)) { fail row.invalid("{word} is listed twice") }
       signs.push(Letter.caseless(word))
     }
@@ -55,6 +109,8 @@ fn read_signs(rows: [Row]) -> List<Letter> {
 }
 
 fn read_letters(rows: [Row], listed: Listed) -> List<Letter> {
+  claim if succeeds { are_letters_of(result, rows) }
+
   var letters = List<Letter>()
   for row in rows.filter(row => row.section is :letters) {
     check_characters(row, listed)

@@ -18,6 +18,8 @@ spec fn covers(pieces: [Piece<Char>], source: Char, spelling: Spelling) -> Bool 
 }
 
 pub fn Table.new(spellings: Map<Char, Spelling>) -> Table {
+  claim identical(result.spellings, spellings)
+
   var pieces = List<Piece<Char>>()
   for source, spelling in spellings {
     pieces.push(Piece { text: spelling.usual, meaning: source })

@@ -1,5 +1,5 @@
 // A proposed Latin alphabet, with the table that converts to it.
-import ./alphabet { Alphabet, Forms }
+import ./alphabet { Alphabet, Forms, Letter }
 import ./alphabet_file { Source }
 import ./characters
 import ./conversion { Spelling, Table }
@@ -10,7 +10,69 @@ const dropped = "(dropped)"
 
 pub type Proposal { pub readonly alphabet: Alphabet, pub readonly table: Table }
 
+spec fn is_row_for(row: Row, small: [u8]) -> Bool {
+  row.section is :spellings and row.words is [cyrillic, _] and cyrillic == small
+}
+
+// Whether these are the row's Latin and its capitals, by the alphabet's pairs.
+spec fn row_gives(row: Row, alphabet: Alphabet, forms: Forms) -> Bool {
+  row.words is [_, latin] and alphabet.gives(if latin == dropped { "" } else { latin }, forms)
+}
+
+spec fn keeps_sign(sign: Letter, character: Char, spelling: Spelling) -> Bool {
+  sign.small == "{character}"
+    and spelling == Spelling { case: :caseless, usual: sign.small, among_capitals: sign.small }
+}
+
+spec fn spells_letter(letter: Letter, forms: Forms, character: Char, spelling: Spelling) -> Bool {
+  if letter.small == "{character}" {
+    case: conversion.Case = if letter.capital == letter.small { :caseless } else { :small }
+    spelling == Spelling { case, usual: forms.small, among_capitals: forms.small }
+  } else {
+    letter.capital == "{character}"
+      and spelling
+        == Spelling { case: :capital, usual: forms.capitalized, among_capitals: forms.all_caps }
+  }
+}
+
+spec fn maps(spellings: Map<Char, Spelling>, text: [u8]) -> Bool {
+  any character, _ in spellings { text == "{character}" }
+}
+
+// The table only keeps signs, and spells letters as their rows and the pairs say.
+spec fn Proposal.adds_nothing(self, rows: [Row], source: Source) -> Bool {
+  every character, spelling in @table.spellings {
+    (any sign in source.signs { keeps_sign(sign, character, spelling) })
+      or any letter in source.letters {
+        any row in rows {
+          is_row_for(row, letter.small) and any forms: Forms {
+            row_gives(row, @alphabet, forms) and spells_letter(letter, forms, character, spelling)
+          }
+        }
+      }
+  }
+}
+
+// It maps every sign, and both forms of every letter that has a row.
+spec fn Proposal.omits_nothing(self, rows: [Row], source: Source) -> Bool {
+  (every sign in source.signs { maps(@table.spellings, sign.small) })
+    and every letter in source.letters {
+      if any row in rows { is_row_for(row, letter.small) } {
+        maps(@table.spellings, letter.small) and maps(@table.spellings, letter.capital)
+      }
+    }
+}
+
 pub fn Proposal.read(text: Str, source: Source) -> Proposal {
+  claim if succeeds {
+    any sections.read(from, _) returned rows {
+      from == text
+        and alphabet_file.is_latin_of(result.alphabet, rows, source)
+        and result.adds_nothing(rows, source)
+        and result.omits_nothing(rows, source)
+    }
+  }
+
   rows = sections.read(text, [:letters, :spellings])
   alphabet = alphabet_file.read_latin(rows, source)
   Proposal { alphabet, table: table_for(source, read_spellings(rows, source, alphabet)) }
@@ -24,6 +86,18 @@ pub fn Proposal.dropped_letters(self) -> List<Text> {
 
 // Returns the Latin for each small source letter that has a row.
 fn read_spellings(rows: [Row], source: Source, alphabet: Alphabet) -> Map<Text, Forms> {
+  claim if succeeds {
+    every small, forms in result {
+      any row in rows { is_row_for(row, small) and row_gives(row, alphabet, forms) }
+    }
+  }
+
+  claim if succeeds {
+    every row in rows {
+      if row.section is :spellings { row.words is [small, _] and result.has(small) }
+    }
+  }
+
   var spelled = Map<Text, Forms>()
   for row in rows.filter(row => row.section is :spellings) {
     [cyrillic, latin] = row.words
@@ -53,6 +127,21 @@ fn identify(word: Str) -> Text {
 
 // Signs are kept, and a capital's spelling follows from its small letter's.
 fn table_for(source: Source, spelled: Map<Text, Forms>) -> Table {
+  claim every character, spelling in result.spellings {
+    (any sign in source.signs { keeps_sign(sign, character, spelling) })
+      or any letter in source.letters {
+        spelled.get(letter.small) is some(forms)
+          and spells_letter(letter, forms, character, spelling)
+      }
+  }
+
+  claim every sign in source.signs { maps(result.spellings, sign.small) }
+  claim every letter in source.letters {
+    if spelled.has(letter.small) {
+      maps(result.spellings, letter.small) and maps(result.spellings, letter.capital)
+    }
+  }
+
   var spellings = Map<Char, Spelling>()
   for sign in source.signs {
     spellings[only_character(sign.small)] = Spelling {
@@ -84,6 +173,8 @@ fn table_for(source: Source, spelled: Map<Text, Forms>) -> Table {
 }
 
 fn only_character(text: Str) -> Char {
+  claim text == "{result}"
+
   [only] = text.char_list() else panic("a source letter is one character")
   only
 }
