@@ -180,10 +180,12 @@ spec fn Alphabet.in_all_caps(self, key: [Int]) -> [u8] {
   key.flat_map(place => @forms_at(place).all_caps.bytes)
 }
 
-// The capital goes on the first letter that has one.
+spec fn Alphabet.first_with_capital(self, key: [Int]) -> Int? {
+  key.find_where(place => @forms_at(place).capitalized != @forms_at(place).small)
+}
+
 spec fn Alphabet.capitalized(self, key: [Int]) -> [u8] {
-  first = key.find_where(place => @forms_at(place).capitalized != @forms_at(place).small)
-    else return @in_small(key)
+  first = @first_with_capital(key) else return @in_small(key)
   @in_small(key[..first]) + @forms_at(key[first]).capitalized.bytes + @in_small(key[first + 1..])
 }
 
@@ -200,9 +202,13 @@ pub spec fn Alphabet.gives(self, small: [u8], forms: Forms) -> Bool {
     and forms.all_caps == @in_all_caps(@filing(small))
 }
 
+pub spec fn Alphabet.can_write_each(self, forms: Forms) -> Bool {
+  @can_write(forms.small) and @can_write(forms.capitalized) and @can_write(forms.all_caps)
+}
+
 pub fn Alphabet.forms(self, small: Str) -> Forms? {
   claim (result is not none) == @is_small(small)
-  claim if result is some(forms) { @gives(small, forms) }
+  claim if result is some(forms) { @gives(small, forms) and @can_write_each(forms) }
 
   key = try @sort_key(small)
   var forms = Forms {}, needs_capital = true
@@ -220,5 +226,7 @@ pub fn Alphabet.forms(self, small: Str) -> Forms? {
     if letter.has_capital() { needs_capital = false }
   }
 
+  proof writes_row(self, key)
+  proof writes_capitalized(self, key)
   if forms.small == small { forms } else { none }
 }

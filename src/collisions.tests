@@ -1,7 +1,7 @@
-import ./samples { kazakh, places_named, proposed, text_2017, text_2018, text_2021 }
+import ./samples { places_named, proposed, text_2017, text_2018, text_2021 }
 
 fn merged_ids(text: Str, names: Str) -> List<Text> {
-  entries = impact.assess(places_named(names), kazakh().alphabet(), proposed(text)).entries
+  entries = impact.assess(places_named(names), proposed(text)).entries
   find(entries).map(group => group.map(entry => entry.place.id).sorted().join(" "))
 }
 

@@ -48,7 +48,7 @@ spec fn Table.has_case(self, name: [Char], at: Int, case: Case) -> Bool {
 }
 
 // It's SH if a capital follows, or if one comes before and no small letter follows. Else it's Sh.
-spec fn Table.latin_at(self, name: [Char], at: Int) -> [u8] {
+pub spec fn Table.latin_at(self, name: [Char], at: Int) -> [u8] {
   character = name.get(at) else return []
   spelling = @spellings.get(character) else return []
   is_all_caps = @has_case(name, at + 1, :capital)

@@ -1,8 +1,6 @@
-import ./samples { kazakh, places_named, proposed, text_2017, text_2018, text_2021 }
+import ./samples { places_named, proposed, text_2017, text_2018, text_2021 }
 
-fn impact_of(text: Str, names: Str) -> Impact {
-  assess(places_named(names), kazakh().alphabet(), proposed(text))
-}
+fn impact_of(text: Str, names: Str) -> Impact { assess(places_named(names), proposed(text)) }
 
 fn Impact.latin_index(self) -> Text { @index.map(at => @entries[at].latin).join(" ") }
 
@@ -29,5 +27,5 @@ test "an unmapped letter, a lookalike or a stray accent holds the name" {
 
 test "a blank name is held" {
   blank = Place { id: "1", name: "" }
-  expect assess([blank], kazakh().alphabet(), proposed(text_2021)).held == [blank]
+  expect assess([blank], proposed(text_2021)).held == [blank]
 }

@@ -1,4 +1,6 @@
 // A proposed Latin alphabet, with the table that converts to it.
+part proofs/proposal
+
 import ./alphabet { Alphabet, Forms, Letter }
 import ./alphabet_file { Source }
 import ./characters
@@ -8,7 +10,27 @@ import ./sections { Invalid, Row }
 // Dropping a letter has to be asked for, so that a row that was left unfinished can't lose one.
 const dropped = "(dropped)"
 
-pub type Proposal { pub readonly alphabet: Alphabet, pub readonly table: Table }
+pub type Proposal {
+  pub readonly source: Alphabet,
+  pub readonly alphabet: Alphabet,
+  pub readonly table: Table,
+}
+  // The table only reads the source's letters, and only writes its own alphabet's.
+  claim every character, spelling in @table.spellings {
+    @source.can_write("{character}")
+      and @alphabet.can_write(spelling.usual)
+      and @alphabet.can_write(spelling.among_capitals)
+  }
+
+// Every name that's converted can be filed, in the old index and in the new one.
+pub proof fn converted_can_be_filed(proposal: Proposal, name: Str) {
+  require every character in name.char_list() { proposal.table.spellings.has(character) }
+  claim proposal.source.can_write(name)
+  claim proposal.alphabet.can_write(proposal.table.latin_of(name.char_list()))
+
+  characters_rejoin(name)
+  start_can_be_filed(proposal, name.char_list(), name.char_list().size)
+}
 
 spec fn is_row_for(row: Row, small: [u8]) -> Bool {
   row.section is :spellings and row.words is [cyrillic, _] and cyrillic == small
@@ -64,6 +86,7 @@ spec fn Proposal.omits_nothing(self, rows: [Row], source: Source) -> Bool {
 }
 
 pub fn Proposal.read(text: Str, source: Source) -> Proposal {
+  claim if succeeds { result.source.letters == source.signs + source.letters }
   claim if succeeds {
     any sections.read(from, _) returned rows {
       from == text
@@ -74,8 +97,27 @@ pub fn Proposal.read(text: Str, source: Source) -> Proposal {
   }
 
   rows = sections.read(text, [:letters, :spellings])
-  alphabet = alphabet_file.read_latin(rows, source)
-  Proposal { alphabet, table: table_for(source, read_spellings(rows, source, alphabet)) }
+  cyrillic = source.alphabet()
+  latin = alphabet_file.read_latin(rows, source)
+  prove every letter in cyrillic.letters {
+    cyrillic.can_write(letter.small) and cyrillic.can_write(letter.capital)
+  } by {
+    alphabet.writes_letter(cyrillic, letter)
+  }
+
+  prove every letter in latin.letters { latin.can_write(letter.small) } by {
+    alphabet.writes_letter(latin, letter)
+  }
+
+  prove every sign in source.signs {
+    latin.can_write(sign.small) and cyrillic.can_write(sign.small)
+  }
+
+  Proposal {
+    source: cyrillic,
+    table: table_for(source, read_spellings(rows, source, latin)),
+    alphabet: latin,
+  }
 }
 
 pub fn Proposal.dropped_letters(self) -> List<Text> {
@@ -96,6 +138,10 @@ fn read_spellings(rows: [Row], source: Source, alphabet: Alphabet) -> Map<Text, 
     every row in rows {
       if row.section is :spellings { row.words is [small, _] and result.has(small) }
     }
+  }
+
+  claim if succeeds {
+    every _, forms in result { alphabet.can_write_each(forms) }
   }
 
   var spelled = Map<Text, Forms>()

@@ -1,4 +1,5 @@
-// Shows that searching an alphabet's `places` finds what its letters alone define.
+// Shows that searching an alphabet's `places` finds what its letters alone define, and that
+// whatever is put together from its letters can be filed.
 part of alphabet
 
 spec fn has_text(places: [Piece<Int>], text: [u8]) -> Bool {
@@ -68,5 +69,65 @@ proof fn reads_longest_first(alphabet: Alphabet, text: [u8]) {
       prove first is some(at) and at <= longest and places[at].text == text[..size]
       reads_longest_first(alphabet, text[size..])
     }
+  }
+}
+
+pub proof fn writes_joined(alphabet: Alphabet, left: [u8], right: [u8]) {
+  require alphabet.can_write(left), alphabet.can_write(right)
+  decreases left.size
+  claim alphabet.can_write(left + right)
+
+  size = alphabet.longest_fit(left, left.size)
+  if size > 0 {
+    writes_joined(alphabet, left[size..], right)
+    prove (left + right)[..size] == left[..size] and (left + right)[size..] == left[size..] + right
+    prove alphabet.fits(left + right, size)
+  }
+}
+
+proof fn writes_form(alphabet: Alphabet, place: Int, text: [u8]) {
+  require alphabet.forms_at(place).has(text)
+  claim alphabet.can_write(text)
+
+  if text.size > 0 { prove alphabet.fits(text, text.size) }
+}
+
+pub proof fn writes_letter(alphabet: Alphabet, letter: Letter) {
+  require alphabet.letters.has(letter)
+  claim alphabet.can_write(letter.small) and alphabet.can_write(letter.capital)
+
+  if alphabet.letters.find(letter) is some(place) {
+    writes_form(alphabet, place, letter.small)
+    writes_form(alphabet, place, letter.capital)
+  }
+}
+
+proof fn writes_row(alphabet: Alphabet, key: [Int]) {
+  decreases key.size
+  claim alphabet.can_write(alphabet.in_small(key)) and alphabet.can_write(alphabet.in_all_caps(key))
+
+  if key.last() is some(place) {
+    earlier = key[..key.size - 1]
+    forms = alphabet.forms_at(place)
+    writes_row(alphabet, earlier)
+    writes_form(alphabet, place, forms.small)
+    writes_form(alphabet, place, forms.all_caps)
+    writes_joined(alphabet, alphabet.in_small(earlier), forms.small)
+    writes_joined(alphabet, alphabet.in_all_caps(earlier), forms.all_caps)
+  }
+}
+
+proof fn writes_capitalized(alphabet: Alphabet, key: [Int]) {
+  claim alphabet.can_write(alphabet.capitalized(key))
+
+  writes_row(alphabet, key)
+  if alphabet.first_with_capital(key) is some(first) {
+    before = alphabet.in_small(key[..first])
+    capital = alphabet.forms_at(key[first]).capitalized.bytes
+    writes_row(alphabet, key[..first])
+    writes_row(alphabet, key[first + 1..])
+    writes_form(alphabet, key[first], capital)
+    writes_joined(alphabet, before, capital)
+    writes_joined(alphabet, before + capital, alphabet.in_small(key[first + 1..]))
   }
 }
