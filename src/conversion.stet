@@ -11,6 +11,11 @@ pub data Spelling { case: Case, usual: Text, among_capitals: Text }
 pub type Table { pub readonly spellings: Map<Char, Spelling>, pieces: List<Piece<Char>> }
   // The way back knows every spelling that the way forward can write.
   claim every source, spelling in @spellings { covers(@pieces, source, spelling) }
+  // And it knows no other.
+  claim every piece in @pieces {
+    @spellings.get(piece.meaning) is some(spelling)
+      and (piece.text == spelling.usual or piece.text == spelling.among_capitals)
+  }
 
 spec fn covers(pieces: [Piece<Char>], source: Char, spelling: Spelling) -> Bool {
   pieces.has(Piece { text: spelling.usual, meaning: source })
@@ -91,8 +96,26 @@ pub type Reversibility =
   | ambiguous          // Its Latin letters can be read in several ways.
   | could_hide_letter  // They can be read in one way, but a dropped letter would leave no trace.
 
+spec fn Spelling.is_dropped(self) -> Bool { @usual.size == 0 or @among_capitals.size == 0 }
+
+pub spec fn Table.verdict_on(self, name: [Char], latin: [u8]) -> Reversibility {
+  if any letter in name {
+    @spellings.get(letter) is some(spelling) and spelling.is_dropped()
+  } {
+    return :loses_letter
+  }
+
+  if readings.true_count(@pieces, latin) != 1 { return :ambiguous }
+  if any _, spelling in @spellings { spelling.is_dropped() } {
+    :could_hide_letter
+  } else {
+    :reversible
+  }
+}
+
 // `latin` is what the name converts to.
 pub fn Table.reversibility(self, name: [Char], latin: Str) -> Reversibility {
+  claim result == @verdict_on(name, latin)
   claim (result is :reversible)
     == (readings.true_count(@pieces, latin) == 1 and every piece in @pieces { piece.text.size > 0 })
 

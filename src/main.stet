@@ -47,8 +47,7 @@ fn run(options: Options) {
   places = load(options.register, register.read)
   reports = options.tables.map(file => {
     proposal = load(file, text => Proposal.read(text, source))
-    findings = impact.assess(places, proposal)
-    Report(file.text(), proposal, findings)
+    Report(file.text(), impact.assess(places, proposal))
   })
 
   print(report.comparison(reports))

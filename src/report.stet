@@ -6,7 +6,6 @@ import ./columns { Column, left, right }
 import ./conversion { Reversibility }
 import ./impact { Entry, Impact }
 import ./movement
-import ./proposal { Proposal }
 
 // How many other ways back to list for a name.
 pub type WayCount = Int where 1 <= it <= 1_000_000_000
@@ -14,17 +13,15 @@ pub type WayCount = Int where 1 <= it <= 1_000_000_000
 // What's reported about one proposal.
 pub type Report {
   title: Text,
-  proposal: Proposal,
   impact: Impact,
   collisions: List<List<Entry>>,
   is_refiled: List<Bool>,  // For each position in the index.
 }
 
-pub fn Report.new(title: Str, take proposal: Proposal, take impact: Impact) -> Report {
+pub fn Report.new(title: Str, take impact: Impact) -> Report {
   is_refiled = movement.to_refile(impact.index)
   Report {
     title: printf.replace_control_chars(title),
-    proposal,
     collisions: collisions.find(impact.entries),
     impact,
     is_refiled,
@@ -70,7 +67,7 @@ fn Report.totals(self) -> List<Text> {
 }
 
 fn Report.note_on_dropped(self) -> Text? {
-  dropped = @proposal.dropped_letters()
+  dropped = @impact.proposal.dropped_letters()
   if dropped.is_empty() { return none }
   only_doubt = @impact.entries.count(entry => entry.reversibility is :could_hide_letter)
   "{@title} drops {dropped.join(" and ")}, so no name is reversible. "
@@ -130,7 +127,7 @@ fn group_label(first: Entry) -> Text {
 }
 
 fn Report.ways_back_section(self, max_ways: WayCount) -> Text {
-  dropped = @proposal.dropped_letters().join(" or ")
+  dropped = @impact.proposal.dropped_letters().join(" or ")
   var rows = List<List<Text>>()
   for was in @impact.index {
     entry = @impact.entries[was]
@@ -149,7 +146,7 @@ fn Report.ways_back_section(self, max_ways: WayCount) -> Text {
 
 fn Report.other_ways_back(self, entry: Entry, max_ways: WayCount) -> Text {
   // One may be the name itself, and one more shows whether the list is complete.
-  found = @proposal.table.ways_back(entry.latin, max_ways + 2)
+  found = @impact.proposal.table.ways_back(entry.latin, max_ways + 2)
   others = found.filter(way => way != entry.place.name)
   listed = others.first_items(max_ways).join(" | ")
   if others.size > max_ways { "{listed} | and more" } else { listed }
@@ -170,7 +167,8 @@ fn Report.held_section(self) -> Text {
 fn Report.reasons_to_hold(self, name: Str) -> List<Text> {
   if name.is_empty() { return ["the name is blank"] }
   lookalikes = UnicodeData.lookalikes(name)
-  unmapped = Set.of(name.char_list().filter(character => not @proposal.table.maps(character)))
+  unmapped =
+    Set.of(name.char_list().filter(character => not @impact.proposal.table.maps(character)))
   unmapped.map(character => match lookalikes.first_where(found => found.typed == character) {
     some(lookalike) => explain(lookalike)
     none => "unmapped {characters.describe(character)}"
