@@ -7,7 +7,7 @@ import ./register { Place }
 pub data Entry { place: Place, latin: Text, sort_key: List<Int>, reversibility: Reversibility }
 
 // Spaces around a name don't count, and a word that's dropped whole can leave one there.
-pub fn Entry.new_name(self) -> Text { @latin.trim() }
+pub fn Entry.new_name(self) -> Str { @latin.trim() }
 
 pub type Impact {
   pub readonly proposal: Proposal,
