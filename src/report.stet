@@ -17,8 +17,14 @@ pub type Report {
   collisions: List<List<Entry>>,
   is_refiled: List<Bool>,  // For each position in the index.
 }
+  claim collisions.are_collisions(@collisions, @impact.entries)
+  claim movement.is_fewest(@is_refiled, @impact.index)
+
+spec fn Report.merges(self, entry: Entry) -> Bool { collisions.merges(entry, @impact.entries) }
 
 pub fn Report.new(title: Str, take impact: Impact) -> Report {
+  claim identical(result.impact, old impact)
+
   is_refiled = movement.to_refile(impact.index)
   Report {
     title: printf.replace_control_chars(title),
@@ -45,14 +51,33 @@ pub fn comparison(reports: [Report]) -> Text {
 }
 
 fn Report.totals(self) -> List<Text> {
+  // Each number counts the rows of the register that its heading describes.
+  claim result == [
+    @title,
+    "{@impact.index.size}",
+    "{@impact.held.size}",
+    "{@impact.entries.count(entry => @merges(entry))}",
+    "{@impact.entries.count(entry => entry.reversibility is :reversible)}",
+    "{@impact.entries.count(entry => entry.reversibility is not :reversible)}",
+    "{range_list(0, @impact.index.size).count(position => @impact.index[position] != position)}",
+    "{@is_refiled.count_of(true)}",
+  ]
+
   converted = @impact.entries.size
   reversible = @impact.entries.count(entry => entry.reversibility is :reversible)
   merged = @collisions.sum(group => group.size)
   refiled = @is_refiled.count(is_refiled => is_refiled)
   var moved = 0
   for position, was in @impact.index {
+    invariant moved == range_list(0, position).count(done => @impact.index[done] != done)
+
     if position != was { moved += 1 }
   }
+
+  prove converted == @impact.index.size and refiled == @is_refiled.count_of(true)
+  prove merged == @impact.entries.count(entry => @merges(entry))
+  prove converted - reversible
+    == @impact.entries.count(entry => entry.reversibility is not :reversible)
 
   counts = [
     converted,
@@ -96,29 +121,94 @@ table verdict(reversibility: Reversibility) -> Str {
 }
 
 fn Report.index_section(self) -> Text {
-  merged = Set.of(@collisions.map(group => group[0].new_name()))
+  layout = [right("No."), right("Was"), left("Latin"), left("Name"), left("ID"), left("Notes")]
+  section("Index", layout, @index_rows())
+}
+
+spec fn are_notes(
+  notes: [u8],
+  reversibility: Reversibility,
+  merges: Bool,
+  is_refiled: Bool,
+) -> Bool {
+  notes
+      == verdict(reversibility).bytes
+        + (if merges { ", merges" } else { "" }).bytes
+        + (if is_refiled { ", refile" } else { "" }).bytes
+    and notes.starts_with("reversible") == (reversibility is :reversible)
+}
+
+spec fn Report.is_index_row(self, row: [Text], position: Int) -> Bool {
+  was = @impact.index.get(position) else return false
+  entry = @impact.entries.get(was) else return false
+  row is [number, old_number, latin, name, id, notes]
+    and number == "{position + 1}"
+    and old_number == "{was + 1}"
+    and latin == entry.latin
+    and name == entry.place.name
+    and id == entry.place.id
+    and are_notes(notes, entry.reversibility, @merges(entry), @is_refiled.get(position) == true)
+}
+
+fn Report.index_rows(self) -> List<List<Text>> {
+  claim result.size == @impact.index.size
+  claim every position, row in result { @is_index_row(row, position) }
+
+  merged = Set.of(@collisions.map(group => copy group[0].new_name()))
+  prove every entry in @impact.entries { merged.has(entry.new_name()) == @merges(entry) }
   var rows = List<List<Text>>()
   for position, was in @impact.index {
+    invariant rows.size == position and every done, row in rows { @is_index_row(row, done) }
+
     entry = @impact.entries[was]
-    var notes = copy verdict(entry.reversibility)
-    if merged.has(entry.new_name()) { notes.add(", merges") }
-    if @is_refiled[position] { notes.add(", refile") }
+    notes = notes_on(entry.reversibility, merged.has(entry.new_name()), @is_refiled[position])
     rows.push(["{position + 1}", "{was + 1}", entry.latin, entry.place.name, entry.place.id, notes])
   }
 
-  layout = [right("No."), right("Was"), left("Latin"), left("Name"), left("ID"), left("Notes")]
-  section("Index", layout, rows)
+  rows
+}
+
+fn notes_on(reversibility: Reversibility, merges: Bool, is_refiled: Bool) -> Text {
+  claim are_notes(result, reversibility, merges, is_refiled)
+
+  var notes = copy verdict(reversibility)
+  if merges { notes.add(", merges") }
+  if is_refiled { notes.add(", refile") }
+  notes
 }
 
 fn Report.collisions_section(self) -> Text {
+  section("Collisions", [left("Latin"), left("Name"), left("ID")], @collision_rows())
+}
+
+// What a reader takes from a row: whether a new group starts there, and the name and its id.
+spec fn read_collision_row(row: [Text]) -> (Bool, Text, Text)? {
+  if row is [label, name, id] { (label.size > 0, name, id) } else { none }
+}
+
+spec fn group_as_read(group: [Entry]) -> [(Bool, Text, Text)?] {
+  range_list(0, group.size).map(at => some((at == 0, group[at].place.name, group[at].place.id)))
+}
+
+fn Report.collision_rows(self) -> List<List<Text>> {
+  // Each collision's places are in consecutive rows, of which just the first has a label.
+  claim result.map(row => read_collision_row(row))
+    == @collisions.flat_map(group => group_as_read(group))
+
   var rows = List<List<Text>>()
-  for group in @collisions {
+  for done, group in @collisions {
+    invariant rows.map(row => read_collision_row(row))
+      == @collisions[..done].flat_map(earlier => group_as_read(earlier))
+
+    spec above = rows.map(row => read_collision_row(row))
     for at, entry in group {
+      invariant rows.map(row => read_collision_row(row)) == above + group_as_read(group)[..at]
+
       rows.push([if at == 0 { group_label(entry) } else { "" }, entry.place.name, entry.place.id])
     }
   }
 
-  section("Collisions", [left("Latin"), left("Name"), left("ID")], rows)
+  rows
 }
 
 // An empty cell would seem to continue the group above it.
