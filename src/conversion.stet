@@ -61,9 +61,11 @@ pub spec fn Table.latin_at(self, name: [Char], at: Int) -> [u8] {
   if is_all_caps { spelling.among_capitals.bytes } else { spelling.usual.bytes }
 }
 
-pub spec fn Table.latin_of(self, name: [Char]) -> [u8] {
-  range_list(0, name.size).flat_map(at => @latin_at(name, at))
+pub spec fn Table.latin_before(self, name: [Char], end: Int) -> [u8] {
+  range_list(0, end).flat_map(at => @latin_at(name, at))
 }
+
+pub spec fn Table.latin_of(self, name: [Char]) -> [u8] { @latin_before(name, name.size) }
 
 pub fn Table.convert(self, name: [Char]) -> Text? {
   // A name is converted exactly when all of it is mapped.
@@ -75,7 +77,7 @@ pub fn Table.convert(self, name: [Char]) -> Text? {
   for at, character in name {
     // What's written so far is one piece for each character so far.
     invariant readings.spells(@pieces, name[..at], latin)
-    invariant latin == range_list(0, at).flat_map(done => @latin_at(name, done))
+    invariant latin == @latin_before(name, at)
 
     spelling = try @spellings.get(character)
     written = if @is_among_capitals(name, at) { spelling.among_capitals } else { spelling.usual }
@@ -136,6 +138,36 @@ pub proof fn reversible_has_one_source(table: Table, name: [Char], other: [Char]
   if table.convert(name) is some(latin) and table.reversibility(name, latin) is :reversible {
     if table.convert(other) == latin and other != name {
       readings.two_are_counted(table.pieces, name, other, latin)
+    }
+  }
+}
+
+// The same, for the Latin and the verdict that an entry is known to have.
+pub proof fn verdict_has_one_source(table: Table, name: [Char], other: [Char]) {
+  require every character in name + other { table.spellings.has(character) }
+  require table.verdict_on(name, table.latin_of(name)) is :reversible
+  claim if table.latin_of(other) == table.latin_of(name) { other == name }
+
+  start_is_spelled(table, name, name.size)
+  start_is_spelled(table, other, other.size)
+  if table.latin_of(other) == table.latin_of(name) and other != name {
+    readings.two_are_counted(table.pieces, name, other, table.latin_of(name))
+  }
+}
+
+proof fn start_is_spelled(table: Table, name: [Char], size: Int) {
+  require 0 <= size <= name.size, every character in name { table.spellings.has(character) }
+  decreases size
+  claim readings.spells(table.pieces, name[..size], table.latin_before(name, size))
+
+  if size > 0 {
+    last = size - 1
+    start_is_spelled(table, name, last)
+    found = table.pieces.first_where(
+      piece => piece.meaning == name[last] and piece.text == table.latin_at(name, last)
+    )
+    if found is some(piece) {
+      readings.spells_one_more(table.pieces, name[..last], table.latin_before(name, last), piece)
     }
   }
 }

@@ -6,6 +6,7 @@ import ./columns { Column, left, right }
 import ./conversion { Reversibility }
 import ./impact { Entry, Impact }
 import ./movement
+import ./register { Place }
 
 // How many other ways back to list for a name.
 pub type WayCount = Int where 1 <= it <= 1_000_000_000
@@ -168,6 +169,24 @@ fn Report.index_rows(self) -> List<List<Text>> {
   rows
 }
 
+// If a row's notes say "reversible", no spelling but the name in that row gives the row's Latin.
+pub proof fn reversible_row_has_one_source(report: Report, position: Int, other: [Char]) {
+  claim if report.index_rows().get(position) is some([_, _, latin, name, _, notes]) {
+    if notes.starts_with("reversible") and report.impact.proposal.table.convert(other) == latin {
+      other == name.char_list()
+    }
+  }
+
+  table = report.impact.proposal.table
+  if report.impact.index.get(position) is some(was) {
+    entry = report.impact.entries[was]
+    if entry.reversibility is :reversible
+        and every letter in other { table.spellings.has(letter) } {
+      conversion.verdict_has_one_source(table, entry.place.name.char_list(), other)
+    }
+  }
+}
+
 fn notes_on(reversibility: Reversibility, merges: Bool, is_refiled: Bool) -> Text {
   claim are_notes(result, reversibility, merges, is_refiled)
 
@@ -217,9 +236,30 @@ fn group_label(first: Entry) -> Text {
 }
 
 fn Report.ways_back_section(self, max_ways: WayCount) -> Text {
+  layout = [left("Latin"), left("Name"), left("ID"), left("Also reads as")]
+  section("More than one way back", layout, @ways_back_rows(max_ways))
+}
+
+spec fn Report.cells_if_doubted(self, was: Int) -> [[Text]] {
+  entry = @impact.entries.get(was) else return []
+  if entry.reversibility is :reversible {
+    []
+  } else {
+    [[entry.latin, entry.place.name, entry.place.id]]
+  }
+}
+
+fn Report.ways_back_rows(self, max_ways: WayCount) -> List<List<Text>> {
+  // There's one row for each name that isn't reversible, in the index's order.
+  claim result.map(row => row.first_items(3))
+    == @impact.index.flat_map(was => @cells_if_doubted(was))
+
   dropped = @impact.proposal.dropped_letters().join(" or ")
   var rows = List<List<Text>>()
-  for was in @impact.index {
+  for position, was in @impact.index {
+    invariant rows.map(row => row.first_items(3))
+      == @impact.index[..position].flat_map(done => @cells_if_doubted(done))
+
     entry = @impact.entries[was]
     others = match entry.reversibility {
       :reversible => continue
@@ -230,8 +270,7 @@ fn Report.ways_back_section(self, max_ways: WayCount) -> Text {
     rows.push([entry.latin, entry.place.name, entry.place.id, others])
   }
 
-  layout = [left("Latin"), left("Name"), left("ID"), left("Also reads as")]
-  section("More than one way back", layout, rows)
+  rows
 }
 
 fn Report.other_ways_back(self, entry: Entry, max_ways: WayCount) -> Text {
@@ -243,6 +282,23 @@ fn Report.other_ways_back(self, entry: Entry, max_ways: WayCount) -> Text {
 }
 
 fn Report.held_section(self) -> Text {
+  section("Held for review", [left("Name"), left("ID"), left("Reason")], @held_rows())
+}
+
+spec fn names_place(row: [Text], place: Place) -> Bool {
+  row is [name, id, _] and name == place.name and id == place.id
+}
+
+fn Report.held_rows(self) -> List<List<Text>> {
+  // Every held name is listed, and no other.
+  claim every place in @impact.held {
+    any row in result { names_place(row, place) }
+  }
+
+  claim every row in result {
+    row is ["", "", _] or any place in @impact.held { names_place(row, place) }
+  }
+
   var rows = List<List<Text>>()
   for place in @impact.held {
     for at, reason in @reasons_to_hold(place.name) {
@@ -250,11 +306,16 @@ fn Report.held_section(self) -> Text {
     }
   }
 
-  section("Held for review", [left("Name"), left("ID"), left("Reason")], rows)
+  rows
 }
 
 // A source alphabet can't have a Latin letter, so every lookalike is among the unmapped characters.
 fn Report.reasons_to_hold(self, name: Str) -> List<Text> {
+  // A held name that had no reason would have no row.
+  claim result.size > 0
+    or (name.size > 0
+      and every letter in name.char_list() { @impact.proposal.table.spellings.has(letter) })
+
   if name.is_empty() { return ["the name is blank"] }
   lookalikes = UnicodeData.lookalikes(name)
   unmapped =

@@ -27,13 +27,11 @@ proof fn start_can_be_filed(proposal: Proposal, name: [Char], size: Int) {
     every character in name { proposal.table.spellings.has(character) }
   decreases size
   claim proposal.source.can_write(joined(name[..size]))
-  claim proposal.alphabet.can_write(
-    range_list(0, size).flat_map(at => proposal.table.latin_at(name, at))
-  )
+  claim proposal.alphabet.can_write(proposal.table.latin_before(name, size))
 
   if size > 0 {
     last = size - 1
-    earlier = range_list(0, last).flat_map(at => proposal.table.latin_at(name, at))
+    earlier = proposal.table.latin_before(name, last)
     start_can_be_filed(proposal, name, last)
     alphabet.writes_joined(proposal.source, joined(name[..last]), "{name[last]}")
     alphabet.writes_joined(proposal.alphabet, earlier, proposal.table.latin_at(name, last))
