@@ -5,6 +5,11 @@ import ./sections { Invalid, Row }
 
 // The register's alphabet. Its signs are kept as they are by every table, and sort before letters.
 pub type Source { pub readonly signs: List<Letter>, pub readonly letters: List<Letter> }
+  claim every letter in @signs + @letters {
+    is_one_character(letter.small) and is_one_character(letter.capital)
+  }
+
+spec fn is_one_character(text: [u8]) -> Bool { utf8_chars(text).size == 1 }
 
 pub fn Source.alphabet(self) -> Alphabet {
   claim result.letters == @signs + @letters
@@ -67,7 +72,29 @@ pub fn read_source(text: Str) -> Source {
     }
   }
 
-  Source { signs: read_signs(rows), letters: read_letters(rows, :cyrillic_letter) }
+  prove every row in rows {
+    every word in row.words { is_one_character(word) }
+  }
+
+  signs = read_signs(rows)
+  letters = read_letters(rows, :cyrillic_letter)
+  prove every word in rows.filter(row => row.section is :signs).flat_map(row => row.words) {
+    is_one_character(word)
+  }
+
+  prove every sign in signs {
+    is_one_character(sign.small) and is_one_character(sign.capital)
+  }
+
+  prove every at, row in rows.filter(row => row.section is :letters) {
+    row.words.has(letters[at].small) and row.words.has(letters[at].capital)
+  }
+
+  prove every letter in letters {
+    is_one_character(letter.small) and is_one_character(letter.capital)
+  }
+
+  Source { signs, letters }
 }
 
 // The source's signs come first. If one is a letter here, it's filed where this alphabet puts it.

@@ -219,6 +219,8 @@ fn table_for(source: Source, spelled: Map<Text, Forms>) -> Table {
 }
 
 fn only_character(text: Str) -> Char {
+  proved require utf8_chars(text).size == 1
+  claim never panics
   claim text == "{result}"
 
   [only] = text.char_list() else panic("a source letter is one character")
