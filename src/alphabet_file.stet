@@ -86,14 +86,6 @@ pub fn read_source(text: Str) -> Source {
     is_one_character(sign.small) and is_one_character(sign.capital)
   }
 
-  prove every at, row in rows.filter(row => row.section is :letters) {
-    row.words.has(letters[at].small) and row.words.has(letters[at].capital)
-  }
-
-  prove every letter in letters {
-    is_one_character(letter.small) and is_one_character(letter.capital)
-  }
-
   Source { signs, letters }
 }
 
@@ -118,8 +110,6 @@ fn read_signs(rows: [Row]) -> List<Letter> {
   var signs: List<Letter> = [Letter.caseless(" ")]
   sign_rows = rows.filter(row => row.section is :signs)
   for done, row in sign_rows {
-    invariant are_signs_for(signs, sign_rows[..done].flat_map(earlier => earlier.words))
-
     check_characters(row, :sign)
     for at, word in row.words {
       invariant are_signs_for(

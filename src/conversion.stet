@@ -148,6 +148,7 @@ pub proof fn verdict_has_one_source(table: Table, name: [Char], other: [Char]) {
   require table.verdict_on(name, table.latin_of(name)) is :reversible
   claim if table.latin_of(other) == table.latin_of(name) { other == name }
 
+  // Both are readings of the Latin, so if they differed it would have two.
   start_is_spelled(table, name, name.size)
   start_is_spelled(table, other, other.size)
   if table.latin_of(other) == table.latin_of(name) and other != name {

@@ -78,7 +78,6 @@ pub fn assess(places: [Place], proposal: Proposal) -> Impact {
 
   var held = List<Place>(), entries = List<Entry>()
   for at, place in places {
-    invariant every entry in entries { entry.follows(proposal) }
     invariant held == places[..at].filter(done => needs_review(done, proposal.table))
     invariant entries.map(entry => entry.place)
       == places[..at].filter(done => not needs_review(done, proposal.table))

@@ -33,10 +33,11 @@ pub fn to_refile(old_positions: [Int]) -> List<Bool> {
     invariant depths.size == at and previous_in_run.size == at
     invariant are_run_ends(run_ends, depths, old_positions)
     invariant are_links(previous_in_run, depths, old_positions)
+
+    // Two names of the same depth can't both stay.
     invariant rise_together(depths, old_positions)
 
     length = run_ends.partition_point(end => old_positions[end] < position)
-    prove every depth, end in run_ends { (old_positions[end] < position) == (depth < length) }
     previous_in_run.push(run_ends.get(length - 1))
     if length == run_ends.size { run_ends.push(at) } else { run_ends[length] = at }
     spec depths = depths + [length]

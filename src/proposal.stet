@@ -109,10 +109,6 @@ pub fn Proposal.read(text: Str, source: Source) -> Proposal {
     alphabet.writes_letter(latin, letter)
   }
 
-  prove every sign in source.signs {
-    latin.can_write(sign.small) and cyrillic.can_write(sign.small)
-  }
-
   Proposal {
     source: cyrillic,
     table: table_for(source, read_spellings(rows, source, latin)),

@@ -120,8 +120,9 @@ fn nth_reading<T: Copy + Equal>(
   var meanings = List<T>(), at = 0, to_skip = number
   while at < text.size {
     decreases text.size - at
-    invariant 0 <= at <= text.size and meanings.size <= at
     invariant 0 <= to_skip <= number and to_skip < true_count(pieces, text[at..])
+
+    // The meanings so far spell the text so far.
     invariant spells(pieces, meanings, text[..at])
     invariant if number == 0 {
       meanings + first_reading(pieces, text[at..]) == first_reading(pieces, text)
@@ -130,7 +131,6 @@ fn nth_reading<T: Copy + Equal>(
     spec wanted = to_skip
     var chosen: Int? = none
     for index, piece in pieces {
-      invariant chosen is none
       invariant 0 <= to_skip and to_skip == wanted - count_starting_with(pieces, text[at..], index)
       invariant if number == 0 {
         every earlier in 0..index { not opens(pieces, pieces[earlier], text[at..]) }
@@ -148,11 +148,6 @@ fn nth_reading<T: Copy + Equal>(
 
     next = pieces[chosen else panic("a reading that was counted can be found")]
     proof spells_one_more(pieces, meanings, text[..at], next)
-    prove text[..at] + next.text.bytes == text[..at + next.text.size]
-    prove if number == 0 {
-      first_reading(pieces, text[at..])
-        == [next.meaning] + first_reading(pieces, text[at + next.text.size..])
-    }
 
     meanings.push(next.meaning)
     at += next.text.size

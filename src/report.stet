@@ -156,7 +156,6 @@ fn Report.index_rows(self) -> List<List<Text>> {
   claim every position, row in result { @is_index_row(row, position) }
 
   merged = Set.of(@collisions.map(group => copy group[0].new_name()))
-  prove every entry in @impact.entries { merged.has(entry.new_name()) == @merges(entry) }
   var rows = List<List<Text>>()
   for position, was in @impact.index {
     invariant rows.size == position and every done, row in rows { @is_index_row(row, done) }

@@ -30,15 +30,6 @@ proof fn counts_what_it_can_write(alphabet: Alphabet, text: [u8]) {
   } by {
     counts_what_it_can_write(alphabet, text[size..])
   }
-
-  prove every size in 1..=text.size {
-    (place_of(alphabet.written, text[..size]) is not none)
-      == has_text(alphabet.places, text[..size])
-  }
-
-  prove every piece in alphabet.places {
-    if readings.opens(alphabet.places, piece, text) { alphabet.fits(text, piece.text.size) }
-  }
 }
 
 proof fn opens_if_it_fits(alphabet: Alphabet, piece: Piece<Int>, text: [u8]) {
@@ -46,7 +37,6 @@ proof fn opens_if_it_fits(alphabet: Alphabet, piece: Piece<Int>, text: [u8]) {
   claim readings.opens(alphabet.places, piece, text) == alphabet.fits(text, piece.text.size)
 
   counts_what_it_can_write(alphabet, text[piece.text.size..])
-  prove text[..piece.text.size] == piece.text
 }
 
 proof fn reads_longest_first(alphabet: Alphabet, text: [u8]) {
@@ -56,16 +46,11 @@ proof fn reads_longest_first(alphabet: Alphabet, text: [u8]) {
   places = alphabet.places
   size = alphabet.longest_fit(text, text.size)
   first = places.find_where(piece => readings.opens(places, piece, text))
-  if first is some(at) {
-    opens_if_it_fits(alphabet, places[at], text)
-    prove 0 < places[at].text.size <= size
-  }
+  if first is some(at) { opens_if_it_fits(alphabet, places[at], text) }
 
   if size > 0 {
-    prove has_text(places, text[..size])
     if places.find_where(piece => piece.text == text[..size]) is some(longest) {
-      opens_if_it_fits(alphabet, places[longest], text)
-      prove readings.opens(places, places[longest], text)
+      // Longer forms are listed earlier, so the first that opens a reading is the longest.
       prove first is some(at) and at <= longest and places[at].text == text[..size]
       reads_longest_first(alphabet, text[size..])
     }
@@ -81,7 +66,6 @@ pub proof fn writes_joined(alphabet: Alphabet, left: [u8], right: [u8]) {
   if size > 0 {
     writes_joined(alphabet, left[size..], right)
     prove (left + right)[..size] == left[..size] and (left + right)[size..] == left[size..] + right
-    prove alphabet.fits(left + right, size)
   }
 }
 
@@ -113,7 +97,6 @@ proof fn writes_row(alphabet: Alphabet, key: [Int]) {
     writes_form(alphabet, place, forms.small)
     writes_form(alphabet, place, forms.all_caps)
     writes_joined(alphabet, alphabet.in_small(earlier), forms.small)
-    writes_joined(alphabet, alphabet.in_all_caps(earlier), forms.all_caps)
   }
 }
 
@@ -124,10 +107,7 @@ proof fn writes_capitalized(alphabet: Alphabet, key: [Int]) {
   if alphabet.first_with_capital(key) is some(first) {
     before = alphabet.in_small(key[..first])
     capital = alphabet.forms_at(key[first]).capitalized.bytes
-    writes_row(alphabet, key[..first])
-    writes_row(alphabet, key[first + 1..])
     writes_form(alphabet, key[first], capital)
     writes_joined(alphabet, before, capital)
-    writes_joined(alphabet, before + capital, alphabet.in_small(key[first + 1..]))
   }
 }

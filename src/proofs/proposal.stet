@@ -34,6 +34,8 @@ proof fn start_can_be_filed(proposal: Proposal, name: [Char], size: Int) {
     earlier = proposal.table.latin_before(name, last)
     start_can_be_filed(proposal, name, last)
     alphabet.writes_joined(proposal.source, joined(name[..last]), "{name[last]}")
+
+    // The Latin grows by one of the table's spellings, which its alphabet can write.
     alphabet.writes_joined(proposal.alphabet, earlier, proposal.table.latin_at(name, last))
   }
 }

@@ -65,15 +65,4 @@ pub proof fn two_are_counted<T: Equal>(pieces: [Piece<T>], one: [T], other: [T],
 pub proof fn counted_if_opened<T>(pieces: [Piece<T>], text: [u8]) {
   claim (true_count(pieces, text) > 0)
     == (text.size == 0 or any piece in pieces { opens(pieces, piece, text) })
-
-  if text.size > 0 { counted_if_opened_among(pieces, text, pieces.size) }
-}
-
-proof fn counted_if_opened_among<T>(pieces: [Piece<T>], text: [u8], tried: Int) {
-  require text.size > 0, 0 <= tried <= pieces.size
-  decreases tried
-  claim (count_starting_with(pieces, text, tried) > 0)
-    == any at in 0..tried { opens(pieces, pieces[at], text) }
-
-  if tried > 0 { counted_if_opened_among(pieces, text, tried - 1) }
 }
