@@ -12,7 +12,7 @@
 3. An unmapped letter holds the name for review. So does a Latin lookalike.
 4. Capitalization follows the supplied pairs, including for dotted and dotless letters.
 5. An index follows the supplied letter order.
-6. No name goes missing: under each table, it's either in the index or held for review.
+6. No name goes missing: under each table, it's either in the index or held for review, and only once.
 7. How an accent was typed, as one character or as two, makes no difference.
 
 ## Other rules
@@ -24,7 +24,7 @@
 - Names that lose all their letters collide under the label (blank).
 - A held name is in neither that table's old index nor its new one, so holding it moves nothing. It's in no collision either.
 - Order ignores capitals. The space comes first, then the signs as they're listed, and then the letters. Digits are compared one at a time, so 10 is before 2.
-- A Latin name is filed as it's read: sh is the letter Sh, if there is one, even where it came from с and х. A capital that two letters share is filed under the earlier.
+- A Latin name is filed as it's read: sh is the letter Sh, if there is one, even where it came from с and х, but sH is two letters. A capital that two letters share is filed under the earlier.
 - Names that tie keep their order from the register in the old index, and from the old index in the new one.
 - Where several sets of names to refile are equally small, as when two neighbors swap, one of them is marked.
 - A Latin word that stands apart, as in Алматы II, is held as unmapped, and isn't called a lookalike.

@@ -64,15 +64,26 @@ A letter with no capital stands alone on its line. A digraph only needs its all-
 
 ## What's proved
 
-These hold for every table and register, once they've been read:
+The proofs start from the register's names and from the rows of words in the other files, if those are accepted. They end at the cells of the report's rows. They assume that Stet's library, such as its sort, does what it says.
 
-- If a name is called reversible, no other source spelling converts to its Latin, whether or not it's in the register.
-- Any two distinct names with the same Latin are in one collision. Every collision has distinct names in it, and only one Latin spelling.
-- A name is held exactly when it's blank or has an unmapped character. Every other name is in the index.
-- The index is in the order of its sort keys. Making those keys from the supplied alphabet is only tested.
+- **Reversible.** If a row of the index says "reversible", no other source spelling converts to that row's Latin, whether or not it's in the register. Every other converted name has one row under "More than one way back".
+- **Collisions.** Distinct names with the same Latin, apart from spaces around it, are in consecutive rows under one label, with every place that has that Latin. No group or place is listed twice, and nothing else is listed. Just those places are marked "merges".
+- **Held names.** A name is held exactly when it's blank or has an unmapped character, and then has a row under "Held for review". Every other row of the register is in the index once, with its own id and Latin.
+- **The table.** Each alphabet has its file's letters and pairs, in the file's order. The table maps the signs, and both forms of each letter that has a row, and nothing else.
+- **Capitals.** A small letter is spelled as its row says, and its capital by the supplied pairs. Ш is SH if a capital follows it, or if one comes before it and no small letter follows. Otherwise it's Sh.
+- **Order.** The old index follows the source alphabet, and the new one the table's. A name is filed by its own letters, taking the longest that fits. Names that tie keep their order from the register in the old index, and from the old index in the new one. *No.* and *Was* are a name's positions in the two.
+- **Filing.** Every converted name can be filed in both indexes, so making its sort keys can't stop the report.
+- **Refiling.** The names that aren't marked "refile" are still in their old order, and no fewer marks would do.
+- **Totals.** Each of the seven numbers in a row of the Comparison counts the rows of the register that it should.
 
 ## What's only tested
 
-Reading the files, the Python code, capitalization, the old index's order, which names move, the listed ways back, that a name with only one reading is called reversible, and printing the report. test/model.py compares the built program with a brute-force model on random tables, and test/large.sh runs it on 160,000 names.
+- Splitting the files into names and words, accepting good files, and refusing bad ones. That includes refusing a letter that's listed or spelled twice, and a Latin letter in the source alphabet, which is why a lookalike is always held.
+- The Python code, and that it makes no difference how an accent was typed.
+- That a name with only one reading is called reversible.
+- The spellings under "Also reads as", the reasons for holding a name, the words of the other three verdicts and of a collision's label, and the note on dropped letters.
+- Passing each file to the proved code, laying out the cells under their headings, and printing them.
 
-That a converted name can be filed by its alphabet's letters is checked at run time.
+test/model.py compares every cell that the built program prints with a brute-force model, on up to three random tables at a time. test/large.sh runs it on 160,000 names.
+
+None of the rules in NOTES.md relies on a check at run time. Stet's usual guards on indexes and arithmetic remain where they aren't proved.
