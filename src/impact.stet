@@ -7,7 +7,12 @@ import ./register { Place }
 pub data Entry { place: Place, latin: Text, sort_key: List<Int>, reversibility: Reversibility }
 
 // Spaces around a name don't count, and a word that's dropped whole can leave one there.
-pub fn Entry.new_name(self) -> Str { @latin.trim() }
+pub fn Entry.new_name(self) -> Str {
+  // The claims on collisions call this, so a change here would otherwise change them too.
+  claim result == @latin.trim()
+
+  @latin.trim()
+}
 
 pub type Impact {
   pub readonly proposal: Proposal,
