@@ -9,7 +9,8 @@ pub data Entry { place: Place, latin: Text, sort_key: List<Int>, reversibility: 
 // Spaces around a name don't count, and a word that's dropped whole can leave one there.
 pub fn Entry.new_name(self) -> Str {
   // The claims on collisions call this, so a change here would otherwise change them too.
-  claim result == @latin.trim()
+  claim @latin.contains(result) and not result.starts_with(" ") and not result.ends_with(" ")
+  claim result.bytes.filter(byte => byte > ' ') == @latin.bytes.filter(byte => byte > ' ')
 
   @latin.trim()
 }
