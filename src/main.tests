@@ -129,6 +129,19 @@ test "other ways back are listed, and a list that's cut short says so" with scen
   })
 }
 
+test "a way back isn't listed if its capitals would give other Latin" with scenarios {
+  with_samples(() => {
+    // Ц-2 is Ts-2, and АЦ is ATS.
+    write_file("table", "[letters]\nA a\nS s\nT t\n[spellings]\nа a\nс s\nт t\nц ts")
+    expect section_of(run_on("ТС-2,АТс,АТС,Ца", "table"), "More") == """
+      More than one way back
+      Latin  Name  ID  Also reads as
+      ATS    АТС   3   АЦ
+      Tsa    Ца    4   Тса
+      """
+  })
+}
+
 test "a dropped letter gives every name another way back" with scenarios {
   with_samples(() => {
     expect section_of(run_on("Орал,Ульба", "2018"), "More") == """
