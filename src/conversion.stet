@@ -175,6 +175,11 @@ proof fn start_is_spelled(table: Table, name: [Char], size: Int) {
 
 // Lists source spellings of the Latin, apart from those that have a dropped letter. A capital is
 // recognized in either of its forms, wherever it stands.
-pub fn Table.ways_back(self, latin: Str, limit: Limit) -> List<Text> {
-  readings.list(@pieces, latin, limit).map(source => source.map(letter => "{letter}").join(""))
+pub fn Table.ways_back(self, latin: Str, limit: Limit) -> List<List<Char>> {
+  // Whoever converts a way back gets this very Latin.
+  claim every way in result {
+    (every character in way { @spellings.has(character) }) and @latin_of(way) == latin
+  }
+
+  readings.list(@pieces, latin, limit)
 }

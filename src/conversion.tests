@@ -34,8 +34,8 @@ fn verdict(rows: Str, name: Str) -> Reversibility {
 
 test "a digraph that two letters also make has two ways back" {
   expect verdict(digraphs, "Шу") == :ambiguous
-  expect table_of(digraphs).ways_back("Shu", 9) == ["Сху", "Шу"]
-  expect table_of(digraphs).ways_back("SHU", 9) == ["СХУ", "ШУ"]
+  expect table_of(digraphs).ways_back("Shu", 9) == ["Сху".char_list(), "Шу".char_list()]
+  expect table_of(digraphs).ways_back("SHU", 9) == ["СХУ".char_list(), "ШУ".char_list()]
   expect verdict(digraphs, "Су") == :reversible
 }
 
@@ -79,12 +79,7 @@ test "the ways back agree with converting every short name" {
     is_reversible = table.reversibility(names[0].char_list(), written) is :reversible
     if is_reversible { expect names.size == 1 }
     if written.char_count() > 3 { continue }
-    found = table.ways_back(written, 1000)
-    expect is_reversible == (found.size == 1)
-    expect found.filter(way => table.convert(way.char_list()) == written).sorted() == names.sorted()
-
-    // Any other way back differs only in the form of a digraph's capital.
-    expect found.all(way => table.convert(way.char_list())?.upper_ascii() == written.upper_ascii())
-    if written == written.lower_ascii() { expect found.size == names.size }
+    expect is_reversible == (names.size == 1)
+    expect table.ways_back(written, 1000).sorted() == names.map(name => name.char_list()).sorted()
   }
 }

@@ -275,6 +275,7 @@ fn Report.ways_back_rows(self, max_ways: WayCount) -> List<List<Text>> {
 fn Report.other_ways_back(self, entry: Entry, max_ways: WayCount) -> Text {
   // One may be the name itself, and one more shows whether the list is complete.
   found = @impact.proposal.table.ways_back(entry.latin, max_ways + 2)
+    .map(way => way.map(letter => "{letter}").join(""))
   others = found.filter(way => way != entry.place.name)
   listed = others.first_items(max_ways).join(" | ")
   if others.size > max_ways { "{listed} | and more" } else { listed }

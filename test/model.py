@@ -70,6 +70,11 @@ class Table:
 
     @functools.cache
     def ways_back(self, latin):
+        return {name for name in self.candidates(latin) if self.convert(name) == latin}
+
+    @functools.cache
+    def candidates(self, latin):
+        """Tries each capital in both of its forms, wherever it stands."""
         if not latin:
             return {""}
         return {
@@ -77,7 +82,7 @@ class Table:
             for character in filter(self.maps, " " + CHARACTERS)
             for form in {self.spell(character, False), self.spell(character, True)}
             if form and latin.startswith(form)
-            for rest in self.ways_back(latin[len(form) :])
+            for rest in self.candidates(latin[len(form) :])
         }
 
     def verdict(self, name):
@@ -228,7 +233,7 @@ class Findings:
             latin = self.latin[place]
             if self.verdicts[place] == "reversible":
                 assert sources[latin] == {place.name}, place
-            elif len(latin) <= 3 and place.name.islower() and " " not in latin:
+            elif len(latin) <= 3 and " " not in latin:
                 assert sources[latin] != {place.name}, place
 
 
