@@ -17,9 +17,9 @@
 
 ## Other rules
 - A capital with a spelling of several letters is all capitals (SH) if a capital follows it, or if one comes before it and no small letter follows. Otherwise it's Sh.
-- On the way back, both Sh and SH are read as Ш wherever they stand. That can only withhold the verdict "reversible", as from СХ when Ш is sh.
+- The way back follows the same rule. If Ш is Sh, then SHU can be ШУ, but SH alone can't be Ш.
 - Capitals are part of a source spelling. If Ь and ь both become an apostrophe, a name with either is ambiguous.
-- The listed ways back leave out the endless ones that add a dropped letter.
+- The listed ways back leave out the endless ones that add a dropped letter. If there are no others, the row says "the same, with ь added".
 - Places that already have the same name aren't a collision, but they're all listed if a different name joins them.
 - Names that lose all their letters collide under the label (blank).
 - A held name is in neither that table's old index nor its new one, so holding it moves nothing. It's in no collision either.

@@ -67,6 +67,7 @@ A letter with no capital stands alone on its line. A digraph only needs its all-
 The proofs start from the register's names and from the rows of words in the other files, if those are accepted. They end at the cells of the report's rows. They assume that Stet's library, such as its sort, does what it says.
 
 - **Reversible.** If a row of the index says "reversible", no other source spelling converts to that row's Latin, whether or not it's in the register. Every other converted name has one row under "More than one way back".
+- **Ways back.** Each way back that's found converts to exactly the Latin that it was found for, capitals included.
 - **Collisions.** Distinct names with the same Latin, apart from spaces around it, are in consecutive rows under one label, with every place that has that Latin. No group or place is listed twice, and nothing else is listed. Just those places are marked "merges".
 - **Held names.** A name is held exactly when it's blank or has an unmapped character, and then has a row under "Held for review". Every other row of the register is in the index once, with its own id and Latin.
 - **The table.** Each alphabet has its file's letters and pairs, in the file's order. The table maps the signs, and both forms of each letter that has a row, and nothing else.
@@ -81,7 +82,7 @@ The proofs start from the register's names and from the rows of words in the oth
 - Splitting the files into names and words, accepting good files, and refusing bad ones. That includes refusing a letter that's listed or spelled twice, and a Latin letter in the source alphabet, which is why a lookalike is always held.
 - The Python code, and that it makes no difference how an accent was typed.
 - That a name with only one reading is called reversible.
-- The spellings under "Also reads as", the reasons for holding a name, the words of the other three verdicts and of a collision's label, and the note on dropped letters.
+- Which of the ways back are printed under "Also reads as", the reasons for holding a name, the words of the other three verdicts and of a collision's label, and the note on dropped letters.
 - Passing each file to the proved code, laying out the cells under their headings, and printing them.
 
 test/model.py compares every cell that the built program prints with a brute-force model, on up to three random tables at a time. test/large.sh runs it on 160,000 names.

@@ -92,7 +92,10 @@ fn places_of(written: [Forms]) -> List<Piece<Int>> {
 
   var places = List<Piece<Int>>()
   for place, forms in written {
-    invariant every piece in places { place_of(written, piece.text) == piece.meaning }
+    invariant every piece in places {
+      place_of(written, piece.text) == piece.meaning and piece.form is :caseless
+    }
+
     invariant every done in 0..place { has_forms(places, written[done]) }
 
     for text in [forms.small, forms.capitalized, forms.all_caps] {

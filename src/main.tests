@@ -153,6 +153,18 @@ test "a dropped letter gives every name another way back" with scenarios {
   })
 }
 
+test "a spelling that only a dropped letter leads to still has a way back" with scenarios {
+  with_samples(() => {
+    // Ч alone is Ch, and a blank isn't a name.
+    expect section_of(run_on("ЧЬ,Ь", "2018"), "More") == """
+      More than one way back
+      Latin  Name  ID  Also reads as
+             Ь     2   the same, with ъ or ь added
+      CH     ЧЬ    1   the same, with ъ or ь added
+      """
+  })
+}
+
 test "the tables are compared side by side" with scenarios {
   with_samples(() => {
     expect section_of(run_on("Абай,Асхат,Ашат,Аягөз,Орал,Іле", "2017 2018 2021"), "Comparison")

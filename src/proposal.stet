@@ -193,7 +193,13 @@ fn table_for(source: Source, spelled: Map<Text, Forms>) -> Table {
     }
   }
 
-  for letter in source.letters {
+  for at, letter in source.letters {
+    invariant every done in source.letters[..at] {
+      if spelled.has(done.small) {
+        maps(spellings, done.small) and maps(spellings, done.capital)
+      }
+    }
+
     forms = spelled.get(letter.small) else continue
     case: conversion.Case = if letter.has_capital() { :small } else { :caseless }
     spellings[only_character(letter.small)] = Spelling {

@@ -260,23 +260,21 @@ fn Report.ways_back_rows(self, max_ways: WayCount) -> List<List<Text>> {
       == @impact.index[..position].flat_map(done => @cells_if_doubted(done))
 
     entry = @impact.entries[was]
-    others = match entry.reversibility {
-      :reversible => continue
-      :ambiguous | :loses_letter => @other_ways_back(entry, max_ways)
-      :could_hide_letter => "the same, with {dropped} added"
-    }
-
+    if entry.reversibility is :reversible { continue }
+    others = @other_ways_back(entry, max_ways) else "the same, with {dropped} added"
     rows.push([entry.latin, entry.place.name, entry.place.id, others])
   }
 
   rows
 }
 
-fn Report.other_ways_back(self, entry: Entry, max_ways: WayCount) -> Text {
+// Returns none if all the others have a dropped letter.
+fn Report.other_ways_back(self, entry: Entry, max_ways: WayCount) -> Text? {
   // One may be the name itself, and one more shows whether the list is complete.
   found = @impact.proposal.table.ways_back(entry.latin, max_ways + 2)
     .map(way => way.map(letter => "{letter}").join(""))
-  others = found.filter(way => way != entry.place.name)
+  others = found.filter(way => way != entry.place.name and not way.is_blank())
+  if others.is_empty() { return none }
   listed = others.first_items(max_ways).join(" | ")
   if others.size > max_ways { "{listed} | and more" } else { listed }
 }

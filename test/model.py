@@ -206,11 +206,11 @@ class Findings:
         doubted = [place for place in self.index if self.verdicts[place] != "reversible"]
         assert_rows([row[:3] for row in rows], [[self.latin[p], p.name, p.id] for p in doubted])
         for row, place in zip(rows, doubted):
-            if self.verdicts[place] == "could hide a letter":
+            ways = self.table.ways_back(self.latin[place]) - {place.name}
+            others = {way.rstrip() for way in ways} - {""}
+            if not others:
                 assert row[3] == f"the same, with {' or '.join(self.dropped)} added", row
                 continue
-            ways = self.table.ways_back(self.latin[place]) - {place.name}
-            others = {way.rstrip() for way in ways}
             listed = [way.rstrip() for way in row[3].split(" | ")]
             if len(others) > max_ways:
                 assert listed.pop() == "and more", row

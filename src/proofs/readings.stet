@@ -5,64 +5,97 @@ pub proof fn spells_one_more<T: Equal>(
   pieces: [Piece<T>],
   meanings: [T],
   text: [u8],
+  start: Context,
+  end: Context,
   last: Piece<T>,
 ) {
-  require spells(pieces, meanings, text), pieces.has(last)
+  require spells(pieces, meanings, text, start, end), pieces.has(last)
   decreases meanings.size
-  claim spells(pieces, meanings + [last.meaning], text + last.text.bytes)
+  claim if end.after(last.form) is some(new_end) {
+    spells(pieces, meanings + [last.meaning], text + last.text.bytes, start, new_end)
+  }
 
-  if meanings.size > 0 {
-    first = pieces[first_piece(pieces, meanings, text)]
-    spells_one_more(pieces, meanings[1..], text[first.text.size..], last)
+  if pieces.first_where(piece => leads(pieces, piece, meanings, text, start, end)) is some(first)
+      and start.after(first.form) is some(next) {
+    spells_one_more(pieces, meanings[1..], text[first.text.size..], next, end, last)
   }
 }
 
-spec fn leads<T: Equal>(pieces: [Piece<T>], piece: Piece<T>, meanings: [T], text: [u8]) -> Bool {
+spec fn leads<T: Equal>(
+  pieces: [Piece<T>],
+  piece: Piece<T>,
+  meanings: [T],
+  text: [u8],
+  start: Context,
+  end: Context,
+) -> Bool {
   meanings.size > 0
     and piece.meaning == meanings[0]
     and text.starts_with(piece.text)
-    and spells(pieces, meanings[1..], text[piece.text.size..])
+    and start.after(piece.form) is some(next)
+    and spells(pieces, meanings[1..], text[piece.text.size..], next, end)
 }
 
-// Names the piece that `spells` says exists.
-spec fn first_piece<T: Equal>(pieces: [Piece<T>], meanings: [T], text: [u8]) -> Int {
-  claim if meanings.size > 0 and spells(pieces, meanings, text) {
-    0 <= result < pieces.size and leads(pieces, pieces[result], meanings, text)
+// Names the piece that a reading starts with.
+pub spec fn first_piece<T: Equal>(
+  pieces: [Piece<T>],
+  meanings: [T],
+  text: [u8],
+  start: Context,
+) -> Int {
+  claim if meanings.size > 0 and is_reading(pieces, meanings, text, start) {
+    pieces.get(result) is some(first)
+      and first.meaning == meanings[0]
+      and text.starts_with(first.text)
+      and start.after(first.form) is some(next)
+      and is_reading(pieces, meanings[1..], text[first.text.size..], next)
   }
 
-  pieces.find_where(piece => leads(pieces, piece, meanings, text)) else 0
+  pieces.find_where(piece => any end: Context {
+    end.can_end() and leads(pieces, piece, meanings, text, start, end)
+  }) else 0
 }
 
-proof fn one_is_counted<T: Equal>(pieces: [Piece<T>], meanings: [T], text: [u8]) {
+proof fn one_is_counted<T: Equal>(pieces: [Piece<T>], meanings: [T], text: [u8], start: Context) {
   require every piece in pieces { piece.text.size > 0 }
-  require spells(pieces, meanings, text)
+  require is_reading(pieces, meanings, text, start)
   decreases meanings.size
-  claim true_count(pieces, text) >= 1
+  claim true_count(pieces, text, start) >= 1
 
   if meanings.size > 0 {
-    index = first_piece(pieces, meanings, text)
-    one_is_counted(pieces, meanings[1..], text[pieces[index].text.size..])
+    first = pieces[first_piece(pieces, meanings, text, start)]
+    if start.after(first.form) is some(next) {
+      one_is_counted(pieces, meanings[1..], text[first.text.size..], next)
+    }
   }
 }
 
 // Two spellings either start with different pieces, which are counted apart, or differ later.
-pub proof fn two_are_counted<T: Equal>(pieces: [Piece<T>], one: [T], other: [T], text: [u8]) {
+pub proof fn two_are_counted<T: Equal>(
+  pieces: [Piece<T>],
+  one: [T],
+  other: [T],
+  text: [u8],
+  start: Context,
+) {
   require every piece in pieces { piece.text.size > 0 }
-  require spells(pieces, one, text), spells(pieces, other, text), one != other
+  require is_reading(pieces, one, text, start), is_reading(pieces, other, text, start), one != other
   decreases one.size
-  claim true_count(pieces, text) >= 2
+  claim true_count(pieces, text, start) >= 2
 
-  i = first_piece(pieces, one, text)
-  j = first_piece(pieces, other, text)
-  if i == j {
-    two_are_counted(pieces, one[1..], other[1..], text[pieces[i].text.size..])
-  } else {
-    one_is_counted(pieces, one[1..], text[pieces[i].text.size..])
-    one_is_counted(pieces, other[1..], text[pieces[j].text.size..])
+  i = first_piece(pieces, one, text, start)
+  j = first_piece(pieces, other, text, start)
+  if start.after(pieces[i].form) is some(after_i) and start.after(pieces[j].form) is some(after_j) {
+    if i == j {
+      two_are_counted(pieces, one[1..], other[1..], text[pieces[i].text.size..], after_i)
+    } else {
+      one_is_counted(pieces, one[1..], text[pieces[i].text.size..], after_i)
+      one_is_counted(pieces, other[1..], text[pieces[j].text.size..], after_j)
+    }
   }
 }
 
 pub proof fn counted_if_opened<T>(pieces: [Piece<T>], text: [u8]) {
-  claim (true_count(pieces, text) > 0)
-    == (text.size == 0 or any piece in pieces { opens(pieces, piece, text) })
+  claim (true_count(pieces, text, :open) > 0)
+    == (text.size == 0 or any piece in pieces { opens(pieces, piece, text, :open) })
 }
