@@ -49,3 +49,17 @@ test "Latin letters may share a capital, and may be signs" {
 }
 
 expect latin_letters("Ch ch CH").last()?.all_caps == "CH"
+
+test "a digraph needs its all-caps form if the pairs don't give it" {
+  expect latin_letters("S s\nSh sh") fails Invalid {
+    line: some(3),
+    message: "Sh needs its all-caps form, since no pair gives the capital of h",
+  }
+}
+
+test "a remark after a pair isn't taken for its all-caps form" {
+  expect latin_letters("S s\nH h\nŞ ş {each("(sh)", "#new", "sh")}") fails Invalid {
+    line: some(4),
+    ..,
+  }
+}
