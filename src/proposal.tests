@@ -21,6 +21,20 @@ test "a spelling of several letters is capitalized to suit its word" {
   expect converted(text_2018, "Щучье ЩУЧЬЕ ТЭЦ-2 кенті") == "Shshýche SHSHÝCHE TETS-2 kenti"
 }
 
+test "a table is accepted just when it can write a name in capitals" {
+  pairs = [each("", "S s"), each("", "C c"), each("", "H h")].join("\n")
+  (capital, small) = each(("Sh", "sh"), ("Sch", "sch"), ("Ss", "ss"), ("X'", "x'"), ("X", "x"))
+  in_capitals = small.upper_ascii()
+  third = each("", in_capitals, "({small})", "#{in_capitals}", "u")
+  text = "[letters]\n{capital} {small} {third}\n{pairs}\nU u\n[spellings]\nш {small}\nу u"
+  has_pairs = small.bytes[1..].all(byte => not byte.is_letter() or pairs.bytes.has(byte))
+  if third == in_capitals or (third == "" and has_pairs) {
+    expect converted(text, "ШУ Шу") == "{in_capitals}U {capital}u"
+  } else {
+    expect proposed(text) fails Invalid { line: some(2), .. }
+  }
+}
+
 test "only the source alphabet's signs are kept" {
   expect converted(text_2021, "№5 (Ақ-су)") == "№5 (Aq-su)"
   expect converted(text_2021, "Ақ/су") is none
