@@ -31,3 +31,4 @@
 - Spaces around a name are ignored. A place with no id is known by its line.
 - The register's header decides its separator: a comma, a semicolon, a tab or a bar.
 - A source alphabet with a Latin letter in it is refused, and so is a Latin alphabet with a Cyrillic one.
+- An all-caps form is refused if it adds a sign or a small letter to its capital, as the remark in `Ş ş (sh)` would.

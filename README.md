@@ -60,7 +60,7 @@ All are UTF-8. **The register** is CSV, with a column called `name`, and perhaps
     і ı
     ь (dropped)
 
-A letter with no capital stands alone on its line. A digraph only needs its all-caps form, such as `SH`, if the other pairs don't give it.
+A letter with no capital stands alone on its line. A digraph only needs its all-caps form, such as `SH`, if the other pairs don't give it, and the table is then refused without it.
 
 ## What's proved
 

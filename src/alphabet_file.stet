@@ -100,8 +100,40 @@ pub fn read_latin(rows: [Row], source: Source) -> Alphabet {
   claim if succeeds { is_latin_of(result, rows, source) }
 
   letters = read_letters(rows, :latin_letter)
+  for at, row in rows.filter(row => row.section is :letters) {
+    if all_caps_mistake(letters[at], letters) is some(message) { fail row.invalid(message) }
+  }
+
   signs = source.signs.filter(sign => not letters.any(letter => letter.small == sign.small))
   Alphabet(signs + letters)
+}
+
+// Either the row or the other pairs have to say how a letter is written among capitals.
+fn all_caps_mistake(letter: Letter, letters: [Letter]) -> Text? {
+  if letter.all_caps is some(given) {
+    is_valid = given.char_list().all(
+      character => letter.capital.contains("{character}") or may_be_capital(character, letters)
+    )
+    return if is_valid { none } else { "{given} isn't an all-caps form of {letter.capital}" }
+  }
+
+  if not letter.has_capital() { return none }
+  unpaired = try letter.capital.char_list().first_where(character => {
+    letter.small.contains("{character}")
+      and UnicodeData.look_up(character).kind is :latin
+      and not letters.any(other => other.small == "{character}")
+  })
+
+  "{letter.capital} needs its all-caps form, since no pair gives the capital of {unpaired}"
+}
+
+// A character is known to be small if some letter has it, and that letter's capital doesn't.
+fn may_be_capital(character: Char, letters: [Letter]) -> Bool {
+  alone = "{character}"
+  UnicodeData.look_up(character).kind is :latin | :mark
+    and not letters.any(
+      letter => letter.small.contains(alone) and not letter.capital.contains(alone)
+    )
 }
 
 fn read_signs(rows: [Row]) -> List<Letter> {

@@ -63,3 +63,5 @@ test "a remark after a pair isn't taken for its all-caps form" {
     ..,
   }
 }
+
+expect latin_letters("S s\nH h\nSh sh Sh").last()?.all_caps == "Sh"
