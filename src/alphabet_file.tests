@@ -38,6 +38,13 @@ test "a lookalike in an alphabet is refused" {
   }
 }
 
+test "a Greek lookalike in an alphabet is refused too" {
+  expect latin_letters("O o\n\u{39f} \u{3bf}") fails Invalid {
+    message: "\u{39f} (U+039F GREEK CAPITAL LETTER OMICRON) isn't a Latin letter",
+    ..,
+  }
+}
+
 test "a Latin letter may have an accent, but can't start with one" {
   expect latin_letters("N\u{304} n\u{304}").last()?.small == "n\u{304}"
   expect latin_letters("\u{304}") fails Invalid { line: some(2), .. }
