@@ -1,3 +1,5 @@
+import unicode
+
 fn source_mistake(text: Str) -> Text {
   _ = read_source(text) catch e { return "{e.line else 0}: {e.message}" }
   "none"
@@ -42,6 +44,19 @@ test "a Greek lookalike in an alphabet is refused too" {
   expect latin_letters("O o\n\u{39f} \u{3bf}") fails Invalid {
     message: "\u{39f} (U+039F GREEK CAPITAL LETTER OMICRON) isn't a Latin letter",
     ..,
+  }
+}
+
+test "a letter is accepted just in an alphabet of its own script, and never as a sign" {
+  // These are the Latin, Greek, Coptic, Cyrillic and Armenian letters that have a capital.
+  for code in 0x41..0x587 {
+    letter = Char.of(u32(code)) else panic("it isn't a surrogate")
+    if not unicode.is_letter(letter) or unicode.upper_char(letter) == letter { continue }
+    script = unicode.script(letter)
+    is_accepted = (latin_letters("{letter}").size > 0) catch _ { false }
+    expect is_accepted == (script is :latin)
+    expect (source_mistake("[letters]\n{letter}") == "none") == (script is :cyrillic)
+    expect source_mistake("[signs]\n{letter}").ends_with("isn't a sign")
   }
 }
 
