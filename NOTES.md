@@ -30,5 +30,5 @@
 - A Latin word that stands apart, as in Алматы II, is held as unmapped, and isn't called a lookalike.
 - Spaces around a name are ignored. A place with no id is known by its line.
 - The register's header decides its separator: a comma, a semicolon, a tab or a bar.
-- A source alphabet with a Latin letter in it is refused, and so is a Latin alphabet with a Cyrillic one.
+- An alphabet is refused if it has a capital or a small letter of another script, such as a Latin i in the source alphabet, or a Greek ο in a Latin one.
 - An all-caps form is refused if it adds a sign or a small letter to its capital, as the remark in `Ş ş (sh)` would.

@@ -62,6 +62,7 @@ test "a letter is accepted just in an alphabet of its own script, and never as a
 
 test "a Latin letter may have an accent, but can't start with one" {
   expect latin_letters("N\u{304} n\u{304}").last()?.small == "n\u{304}"
+  expect latin_letters("A\u{2bc} a\u{2bc}").last()?.small == "a\u{2bc}"
   expect latin_letters("\u{304}") fails Invalid { line: some(2), .. }
 }
 

@@ -28,6 +28,8 @@ def kind_of(character: str) -> Kind:
             return Kind.cyrillic
         if "LATIN" in words:
             return Kind.latin
+        if unicodedata.category(character) in ("Lu", "Ll", "Lt"):
+            return Kind.other_script
     return Kind.other
 
 

@@ -2,7 +2,8 @@
 // about capitals or order, which only the supplied alphabets decide.
 
 // A mark is an accent that sits on the character before it. Spaces count as invisible.
-pub type Kind = cyrillic | latin | mark | invisible | other
+// `other_script` is a capital or a small letter, so the apostrophe ʼ and the º of Nº are `other`.
+pub type Kind = cyrillic | latin | other_script | mark | invisible | other
 
 pub data Character { kind: Kind, name: Text? }
 
