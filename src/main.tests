@@ -65,6 +65,13 @@ test "a held name is listed with each of its reasons, and isn't in the index" wi
   })
 }
 
+test "a letter that Kazakh doesn't have isn't suggested" with scenarios {
+  with_samples(() => {
+    expect section_of(run_on("Ақт\u{f6}бе", "2021"), "Held")
+      .ends_with("  ö (U+00F6 LATIN SMALL LETTER O WITH DIAERESIS) in a Cyrillic word")
+  })
+}
+
 test "a mistake in any file is named, and no report is printed" with scenarios {
   with_samples(() => {
     write_file("twice", "[letters]\nA a\n[spellings]\nа a\nа a")
