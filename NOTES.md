@@ -3,7 +3,7 @@
 ## Open questions
 - **Is a "source spelling" any string of the source alphabet, or only a name in the register?** Taken as any string, since whoever converts a name back may not have the register. So under a table that drops a letter, such as ь, no name is reversible: the letter could have stood anywhere. The report counts apart the names for which that is the only doubt.
 - **Do tables need rules for groups of letters, such as ия, or for a place in the word?** Taken as no. A table spells one Cyrillic letter at a time, and a row for several is refused.
-- **Should a Latin lookalike be corrected?** Taken as no. The name is held, and the report suggests the Cyrillic letter.
+- **Should a Latin lookalike be corrected?** Taken as no. The name is held, and the report suggests the Cyrillic letter, if the source alphabet has one that looks the same.
 - **Are Shu and SHU identical?** Taken as no. Names collide when their Latin spellings match exactly, capitals included. Only spaces around them are ignored, such as the one that's left when the ь of Тобол ь is dropped.
 
 ## Rules that must always hold

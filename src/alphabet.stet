@@ -142,6 +142,8 @@ fn all_caps(letter: Letter, letters: [Letter]) -> Text {
   UnicodeData.normalize(text)
 }
 
+pub fn Alphabet.has_letter(self, text: Str) -> Bool { @places.any(piece => piece.text == text) }
+
 pub fn Alphabet.sort_key(self, text: Str) -> List<Int>? {
   claim never panics
   claim terminates

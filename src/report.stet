@@ -1,5 +1,6 @@
 // Words the findings.
 import printf
+import ./alphabet { Alphabet }
 import ./characters { Lookalike, UnicodeData }
 import ./collisions
 import ./columns { Column, left, right }
@@ -319,15 +320,16 @@ fn Report.reasons_to_hold(self, name: Str) -> List<Text> {
   unmapped =
     Set.of(name.char_list().filter(character => not @impact.proposal.table.maps(character)))
   unmapped.map(character => match lookalikes.first_where(found => found.typed == character) {
-    some(lookalike) => explain(lookalike)
+    some(lookalike) => explain(lookalike, @impact.proposal.source)
     none => "unmapped {characters.describe(character)}"
   })
 }
 
-fn explain(lookalike: Lookalike) -> Text {
+fn explain(lookalike: Lookalike, source: Alphabet) -> Text {
   typed = characters.describe(lookalike.typed)
-  match lookalike.resembles {
-    some(cyrillic) => "lookalike {typed}, perhaps for the Cyrillic {cyrillic}"
-    none => "{typed} in a Cyrillic word"
+  if lookalike.resembles is some(cyrillic) and source.has_letter("{cyrillic}") {
+    "lookalike {typed}, perhaps for the Cyrillic {cyrillic}"
+  } else {
+    "{typed} in a Cyrillic word"
   }
 }
