@@ -115,6 +115,18 @@ test "names merge though a dropped word leaves a space, or nothing at all" with 
   })
 }
 
+test "a space that a dropped word leaves doesn't move a name" with scenarios {
+  with_samples(() => {
+    expect section_of(run_on("ь Орал,Алматы,Орал", "2018"), "Index") == """
+      Index
+      No.  Was  Latin   Name    ID  Notes
+        1    1  Almaty  Алматы  2   could hide a letter
+        2    2  Oral    Орал    3   could hide a letter, merges
+        3    3   Oral   ь Орал  1   loses a letter, merges
+      """
+  })
+}
+
 test "one name with its accent typed in two ways isn't a collision" with scenarios {
   with_samples(() => {
     expect section_of(run_on("Абай,Абаи\u{306}", "2021"), "Collisions") == "Collisions: none"
