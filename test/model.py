@@ -145,7 +145,7 @@ class Findings:
         self.was = {place: number for number, place in enumerate(old, 1)}
         self.latin = {place: table.convert(place.name) for place in old}
         self.verdicts = {place: table.verdict(place.name) for place in old}
-        self.index = sorted(old, key=lambda place: table.key(self.latin[place]))
+        self.index = sorted(old, key=lambda place: table.key(self.latin[place].strip()))
         self.to_refile = len(old) - longest_rise(self.was[place] for place in self.index)
 
         groups = defaultdict(list)
