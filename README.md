@@ -72,7 +72,7 @@ The proofs start from the register's names and from the rows of words in the oth
 - **Held names.** A name is held exactly when it's blank or has an unmapped character, and then has a row under "Held for review". Every other row of the register is in the index once, with its own id and Latin.
 - **The table.** Each alphabet has its file's letters and pairs, in the file's order. The table maps the signs, and both forms of each letter that has a row, and nothing else.
 - **Capitals.** A small letter is spelled as its row says, and its capital by the supplied pairs. Ш is SH if a capital follows it, or if one comes before it and no small letter follows. Otherwise it's Sh.
-- **Order.** The old index follows the source alphabet, and the new one the table's. A name is filed by its own letters, taking the longest that fits. Names that tie keep their order from the register in the old index, and from the old index in the new one. *No.* and *Was* are a name's positions in the two.
+- **Order.** The old index follows the source alphabet, and the new one the table's. A name is filed by its own letters, apart from spaces around it, taking the longest that fits. Names that tie keep their order from the register in the old index, and from the old index in the new one. *No.* and *Was* are a name's positions in the two.
 - **Filing.** Every converted name can be filed in both indexes, so making its sort keys can't stop the report.
 - **Refiling.** The names that aren't marked "refile" are still in their old order, and no fewer marks would do.
 - **Totals.** Each of the seven numbers in a row of the Comparison counts the rows of the register that it should.

@@ -156,6 +156,26 @@ pub fn Alphabet.sort_key(self, text: Str) -> List<Int>? {
   found.pop()
 }
 
+// Whether the key is what's left of the whole when just the spaces at its ends are removed.
+pub spec fn Alphabet.is_trimmed(self, key: [Int], whole: [Int]) -> Bool {
+  space = @letters.find(Letter { small: " ", capital: " " })
+  (every place in key.first_items(1) + key.last_items(1) { place != space })
+    and any start in 0..=whole.size - key.size {
+      whole[start..start + key.size] == key
+        and every at, place in whole { start <= at < start + key.size or place == space }
+    }
+}
+
+pub fn Alphabet.trim(self, key: [Int]) -> List<Int> {
+  claim never panics
+  claim @is_trimmed(result, key)
+
+  space = @letters.find(Letter.caseless(" "))
+  first = key.find_where(place => place != space) else return []
+  last = key.find_last_where(place => place != space) else panic("there's a first")
+  copy key[first..last + 1]
+}
+
 // Whether the text is the letters at these places, each in one of its forms.
 pub spec fn Alphabet.spells(self, key: [Int], text: [u8]) -> Bool {
   decreases key.size

@@ -40,7 +40,7 @@ spec fn Entry.follows(self, proposal: Proposal) -> Bool {
     and @reversibility == proposal.table.verdict_on(name, @latin)
     and proposal.source.can_write(@place.name)
     and proposal.alphabet.can_write(@latin)
-    and @sort_key == proposal.alphabet.filing(@latin)
+    and proposal.alphabet.is_trimmed(@sort_key, proposal.alphabet.filing(@latin))
 }
 
 spec fn is_old_index(entries: [Entry], source: Alphabet) -> Bool {
@@ -143,7 +143,8 @@ fn entry_for(place: Place, proposal: Proposal) -> Entry? {
   latin = try proposal.table.convert(name)
   proof converted_can_be_filed(proposal, place.name)
   reversibility = proposal.table.reversibility(name, latin)
-  Entry { place, sort_key: key(proposal.alphabet, latin), latin, reversibility }
+  sort_key = proposal.alphabet.trim(key(proposal.alphabet, latin))
+  Entry { place, sort_key, latin, reversibility }
 }
 
 fn key(alphabet: Alphabet, text: Str) -> List<Int> {
