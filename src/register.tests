@@ -5,6 +5,13 @@ test "columns are found by name, however a spreadsheet saved them" {
   expect summary("\u{feff}Name;Region; ID\r\n Шу ;Жамбыл;7\r\n") == ["7=Шу"]
 }
 
+test "the separator is found whatever the other headings are" {
+  expect summary("\tname\n0\tШу") == ["line 2=Шу"]
+  expect summary("\"Region or\ncity\";name\nЖамбыл;Шу") == ["line 3=Шу"]
+  expect summary("name;region, district, village\nШу;Жамбыл") == ["line 2=Шу"]
+  expect summary("\u{feff}\nid;name\n7;Шу") == ["7=Шу"]
+}
+
 test "a place with no id is known by its line" {
   expect summary("name\nШу;1\n\nІле;2") == ["line 2=Шу;1", "line 4=Іле;2"]
   expect summary("id,name\n,Шу\n7,") == ["line 2=Шу", "7="]
