@@ -12,6 +12,26 @@ test "the separator is found whatever the other headings are" {
   expect summary("\u{feff}\nid;name\n7;Шу") == ["7=Шу"]
 }
 
+const other_headings: List<Text> = ["", "a, b, c, d", "a;b;c;d", "a|b|c|d", "a\tb", "a\nb", `a "b"`]
+
+test "any register that a CSV writer saves is read back" {
+  separator: csv.Separator = each(',', ';', '\t', '|')
+  (start, has_id) = (each("", "\u{feff}", "\u{feff}\r\n"), each(true, false))
+  for other in other_headings {
+    for position in 0..2 {
+      var columns: List<(Text, Text)> = [("name", "Шу, 1; 2|3")]
+      if has_id { columns.push(("id", "7")) }
+      columns.insert(position, (other, "Іле"))
+      var writer = csv.Writer.for_programs(separator)
+      writer.write_row(columns.map(column => column.0))
+      writer.write_row(columns.map(column => column.1))
+      expect read("{start}{writer.take_text()}") is [place]
+        and place.name == "Шу, 1; 2|3"
+        and (place.id == "7") == has_id
+    }
+  }
+}
+
 test "a place with no id is known by its line" {
   expect summary("name\nШу;1\n\nІле;2") == ["line 2=Шу;1", "line 4=Іле;2"]
   expect summary("id,name\n,Шу\n7,") == ["line 2=Шу", "7="]
