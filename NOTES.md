@@ -29,6 +29,6 @@
 - Where several sets of names to refile are equally small, as when two neighbors swap, one of them is marked.
 - A Latin word that stands apart, as in Алматы II, is held as unmapped, and isn't called a lookalike.
 - Spaces around a name are ignored, and so are those around its Latin when it's filed. A place with no id is known by its line.
-- The register's header decides its separator: a comma, a semicolon, a tab or a bar.
+- The register's header decides its separator: a comma, a semicolon, a tab or a bar, whichever finds the columns name and id. With only one column, it's a comma.
 - An alphabet is refused if it has a capital or a small letter of another script, such as a Latin i in the source alphabet, or a Greek ο in a Latin one.
 - An all-caps form is refused if it adds a sign or a small letter to its capital, as the remark in `Ş ş (sh)` would.

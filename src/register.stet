@@ -13,11 +13,29 @@ pub fn read(text: Str) -> List<Place> {
   }
 }
 
+const separators: List<csv.Separator> = [',', ';', '\t', '|']
+
+fn column_name(heading: Str) -> Text { heading.trim().lower_ascii() }
+
+fn read_header(edit rows: csv.Reader) -> List<Text> {
+  if rows.next() { rows.row.map(heading => column_name(heading)) } else { [] }
+}
+
+// Only the header chooses the separator, since a name may have any punctuation in it. So may
+// another column's heading, so this prefers the separator that finds the columns that are used.
+fn separator_of(text: Str) -> csv.Separator {
+  best = separators.max_by(separator => {
+    var rows = csv.reader(text, separator)
+    columns = read_header(edit rows) catch _ { [] }  // Its quotes don't suit this separator.
+    (columns.has("name"), columns.has("id"), columns.size)
+  })
+
+  best else panic("there are separators")
+}
+
 fn read_rows(text: Str) -> List<Place> {
-  // Only the header chooses the separator, since a name may have any punctuation in it.
-  (header, _) = text.trim_start().cut('\n')
-  var rows = csv.named_reader(text, csv.guess_separator(header))
-  rows.rename_columns(column => column.trim().lower_ascii())
+  var rows = csv.named_reader(text, separator_of(text))
+  rows.rename_columns(column_name)
   if rows.names.count(column => column == "name") != 1 {
     fail Invalid { line: none, message: "the first row needs one column called name" }
   }
