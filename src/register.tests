@@ -32,6 +32,10 @@ test "any register that a CSV writer saves is read back" {
   }
 }
 
+test "columns that are ignored may share a heading" {
+  expect summary("id,name,note,Note\n7,Шу,a,b") == ["7=Шу"]
+}
+
 test "a place with no id is known by its line" {
   expect summary("name\nШу;1\n\nІле;2") == ["line 2=Шу;1", "line 4=Іле;2"]
   expect summary("id,name\n,Шу\n7,") == ["line 2=Шу", "7="]
