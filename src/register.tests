@@ -17,11 +17,13 @@ const other_headings: List<Text> = ["", "a, b, c, d", "a;b;c;d", "a|b|c|d", "a\t
 test "any register that a CSV writer saves is read back" {
   separator: csv.Separator = each(',', ';', '\t', '|')
   (start, has_id) = (each("", "\u{feff}", "\u{feff}\r\n"), each(true, false))
+  last_heading = other_headings.get(each(0..=other_headings.size))
   for other in other_headings {
     for position in 0..2 {
       var columns: List<(Text, Text)> = [("name", "Шу, 1; 2|3")]
       if has_id { columns.push(("id", "7")) }
       columns.insert(position, (other, "Іле"))
+      if last_heading is some(heading) { columns.push((heading, "Орал")) }
       var writer = csv.Writer.for_programs(separator)
       writer.write_row(columns.map(column => column.0))
       writer.write_row(columns.map(column => column.1))
