@@ -15,10 +15,8 @@ pub fn read(text: Str) -> List<Place> {
 
 const separators: List<csv.Separator> = [',', ';', '\t', '|']
 
-fn column_name(heading: Str) -> Text { heading.trim().lower_ascii() }
-
 fn read_header(edit rows: csv.Reader) -> List<Text> {
-  if rows.next() { rows.row.map(heading => column_name(heading)) } else { [] }
+  if rows.next() { rows.row.map(heading => heading.trim().lower_ascii()) } else { [] }
 }
 
 // Only the header chooses the separator, since a name may have any punctuation in it. So may
@@ -34,16 +32,25 @@ fn separator_of(text: Str) -> csv.Separator {
 }
 
 fn read_rows(text: Str) -> List<Place> {
-  var rows = csv.named_reader(text, separator_of(text))
-  rows.rename_columns(column_name)
-  if rows.names.count(column => column == "name") != 1 {
-    fail Invalid { line: none, message: "the first row needs one column called name" }
+  var rows = csv.reader(text, separator_of(text))
+  columns = read_header(edit rows)
+  name_column = columns.find("name")
+    else fail Invalid { line: none, message: "the first row needs one column called name" }
+
+  // csv.named_reader would also refuse a repeat among the columns that are ignored.
+  if ["name", "id"].any(used => columns.count(column => column == used) > 1) {
+    fail csv.ParseError { line: rows.line, kind: :duplicate_column }
   }
 
+  id_column = columns.find("id")
   var places = List<Place>()
   while rows.next() {
-    name = rows.get("name") else panic("every row has the header's columns")
-    id = (rows.get("id") else "").trim()
+    if rows.row.size != columns.size {
+      fail csv.ParseError { line: rows.line, kind: :wrong_cell_count }
+    }
+
+    name = rows.row[name_column]
+    id = if id_column is some(at) { rows.row[at].trim() } else { "" }
     places.push(Place {
       id: if id.is_empty() { "line {rows.line}" } else { id },
       name: UnicodeData.normalize(unicode.trim(name)),

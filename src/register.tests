@@ -50,5 +50,7 @@ test "an accent typed apart gives the same name" {
 test "a damaged register is refused" {
   expect read(each("", "Шу\nІле", "name,Name\nШу,Іле")) fails Invalid { .. }
   expect read("id,name\n1,Шу\n2,Ақсу,2") fails Invalid { line: some(3), .. }
+  expect read("id,name,note\n1,Шу") fails Invalid { line: some(2), .. }
+  expect read("id,name,ID\n1,Шу,2") fails Invalid { line: some(1), .. }
   expect read("id,name\n1,\"Шу") fails Invalid { line: some(2), .. }
 }
