@@ -43,6 +43,10 @@ test "a place with no id is known by its line" {
   expect summary("id,name\n,Шу\n7,") == ["line 2=Шу", "7="]
 }
 
+test "no-break spaces around any cell are ignored" {
+  expect summary("id\u{a0},name\n7\u{a0},Шу\u{a0}\n\u{a0},Іле") == ["7=Шу", "line 3=Іле"]
+}
+
 test "an accent typed apart gives the same name" {
   expect read("name\nАбаи\u{306}") == read("name\nАбай")
 }
