@@ -16,7 +16,7 @@ pub fn read(text: Str) -> List<Place> {
 const separators: List<csv.Separator> = [',', ';', '\t', '|']
 
 fn read_header(edit rows: csv.Reader) -> List<Text> {
-  if rows.next() { rows.row.map(heading => heading.trim().lower_ascii()) } else { [] }
+  if rows.next() { rows.row.map(heading => unicode.trim(heading).lower_ascii()) } else { [] }
 }
 
 // Only the header chooses the separator, since a name may have any punctuation in it. So may
@@ -50,7 +50,7 @@ fn read_rows(text: Str) -> List<Place> {
     }
 
     name = rows.row[name_column]
-    id = if id_column is some(at) { rows.row[at].trim() } else { "" }
+    id = if id_column is some(at) { unicode.trim(rows.row[at]) } else { "" }
     places.push(Place {
       id: if id.is_empty() { "line {rows.line}" } else { id },
       name: UnicodeData.normalize(unicode.trim(name)),
