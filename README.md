@@ -69,7 +69,7 @@ The proofs start from the register's names and from the rows of words in the oth
 - **Reversible.** If a row of the index says "reversible", no other source spelling converts to that row's Latin, whether or not it's in the register. Every other converted name has one row under "More than one way back".
 - **Ways back.** Each way back that's found converts to exactly the Latin that it was found for, capitals included.
 - **Collisions.** Distinct names with the same Latin, apart from spaces around it, are in consecutive rows under one label, with every place that has that Latin. No group or place is listed twice, and nothing else is listed. Just those places are marked "merges".
-- **Held names.** A name is held exactly when it's blank or has an unmapped character, and then has a row under "Held for review". Every other row of the register is in the index once, with its own id and Latin.
+- **Held names.** A name is held exactly when it's blank or has an unmapped character, and is then listed once under "Held for review". Every other row of the register is in the index once, with its own id and Latin.
 - **The table.** Each alphabet has its file's letters and pairs, in the file's order. The table maps the signs, and both forms of each letter that has a row, and nothing else.
 - **Capitals.** A small letter is spelled as its row says, and its capital by the supplied pairs. Ш is SH if a capital follows it, or if one comes before it and no small letter follows. Otherwise it's Sh.
 - **Order.** The old index follows the source alphabet, and the new one the table's. A name is filed by its own letters, apart from spaces around it, taking the longest that fits. Names that tie keep their order from the register in the old index, and from the old index in the new one. *No.* and *Was* are a name's positions in the two.

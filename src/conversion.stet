@@ -163,6 +163,8 @@ pub proof fn verdict_has_one_source(table: Table, name: [Char], other: [Char]) {
 
 // Lists source spellings of the Latin, apart from those that have a dropped letter.
 pub fn Table.ways_back(self, latin: Str, limit: Limit) -> List<List<Char>> {
+  claim result.size == min(readings.true_count(@pieces, latin, :open), limit)
+
   // Whoever converts a way back gets this very Latin.
   claim every way in result {
     (every character in way { @spellings.has(character) }) and @latin_of(way) == latin

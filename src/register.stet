@@ -4,7 +4,7 @@ import unicode
 import ./characters { UnicodeData }
 import ./sections { Invalid }
 
-pub data Place { id: Text, name: Text }
+pub data Place { id: Text, name: Text } where id.size > 0
 
 // Normalizes each name's accents. A place that has no id is known by its line.
 pub fn read(text: Str) -> List<Place> {

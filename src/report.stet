@@ -284,23 +284,23 @@ fn Report.held_section(self) -> Text {
   section("Held for review", [left("Name"), left("ID"), left("Reason")], @held_rows())
 }
 
-spec fn names_place(row: [Text], place: Place) -> Bool {
-  row is [name, id, _] and name == place.name and id == place.id
+// A row with no id gives another reason for the place above it.
+spec fn place_in(row: [Text]) -> [Place] {
+  if row is [name, id, _] and id.size > 0 { [Place { id, name }] } else { [] }
 }
 
 fn Report.held_rows(self) -> List<List<Text>> {
-  // Every held name is listed, and no other.
-  claim every place in @impact.held {
-    any row in result { names_place(row, place) }
-  }
-
-  claim every row in result {
-    row is ["", "", _] or any place in @impact.held { names_place(row, place) }
-  }
+  // Every held place is listed once, in the register's order, and no other.
+  claim result.flat_map(row => place_in(row)) == @impact.held
+  claim every row in result { place_in(row).size == 1 or row is ["", "", _] }
 
   var rows = List<List<Text>>()
-  for place in @impact.held {
+  for done, place in @impact.held {
+    invariant rows.flat_map(row => place_in(row)) == @impact.held[..done]
+
     for at, reason in @reasons_to_hold(place.name) {
+      invariant rows.flat_map(row => place_in(row)) == @impact.held[..done + min(at, 1)]
+
       rows.push(if at == 0 { [place.name, place.id, reason] } else { ["", "", reason] })
     }
   }
