@@ -29,7 +29,7 @@ For each table there follow its index, its collisions, its spellings with more t
 | ambiguous | The Latin letters can be read back in several ways. |
 | could hide a letter | They have one reading, but a letter that the table drops could have stood anywhere. |
 
-It exits with 0 when it has printed a report, whatever that says, with 2 for a mistake in a file or an option, and with 3 if the report couldn't be written.
+It exits with 0 when it has printed a report, whatever that says, with 2 for a mistake in a file or an option, and with 3 if the report couldn't be written. If its reader stops early, as `head` does, it ends quietly with 141.
 
 ## The files
 
@@ -79,10 +79,10 @@ The proofs start from the register's names and from the rows of words in the oth
 
 ## What's only tested
 
-- Splitting the files into names and words, accepting good files, and refusing bad ones. That includes refusing a letter that's listed or spelled twice, and a Latin letter in the source alphabet, which is why a lookalike is always held.
+- Splitting the files into names and words, accepting good files, and refusing bad ones. That includes refusing a letter that's listed or spelled twice, a missing or mistaken all-caps form, and a Latin letter in the source alphabet, which is why a lookalike is always held.
 - The Python code, and that it makes no difference how an accent was typed.
-- That a name with only one reading is called reversible.
-- Which of the ways back are printed under "Also reads as", the reasons for holding a name, the words of the other three verdicts and of a collision's label, and the note on dropped letters.
+- That a name with only one source spelling is called reversible.
+- That "Also reads as" omits and repeats no way back, the reasons for holding a name, the words of the other three verdicts and of a collision's label, and the note on dropped letters.
 - Passing each file to the proved code, laying out the cells under their headings, and printing them.
 
 test/model.py compares every cell that the built program prints with a brute-force model, on up to three random tables at a time. test/large.sh runs it on 160,000 names.
