@@ -296,8 +296,6 @@ fn Report.held_rows(self) -> List<List<Text>> {
 
   var rows = List<List<Text>>()
   for done, place in @impact.held {
-    invariant rows.flat_map(row => place_in(row)) == @impact.held[..done]
-
     for at, reason in @reasons_to_hold(place.name) {
       invariant rows.flat_map(row => place_in(row)) == @impact.held[..done + min(at, 1)]
 

@@ -68,6 +68,8 @@ proof fn rest_converts(table: Table, name: [Char], at: Int, text: [u8], here: Co
     first = table.pieces[readings.first_piece(table.pieces, name[at..], text, here)]
     if here.after(first.form) is some(next) {
       rest_converts(table, name, at + 1, text[first.text.size..], next)
+
+      // The contexts on both sides suit the name, so this is the form that converting would choose.
       prove first.text == table.latin_at(name, at)
     }
   }
