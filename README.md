@@ -82,7 +82,8 @@ The proofs start from the register's names and from the rows of words in the oth
 - Splitting the files into names and words, accepting good files, and refusing bad ones. That includes refusing a letter that's listed or spelled twice, a missing or mistaken all-caps form, and a Latin letter in the source alphabet, which is why a lookalike is always held.
 - The Python code, and that it makes no difference how an accent was typed.
 - That a name with only one source spelling is called reversible.
-- That "Also reads as" omits and repeats no way back, the reasons for holding a name, the words of the other three verdicts and of a collision's label, and the note on dropped letters.
+- Putting the ways back under "Also reads as", with none repeated or wrongly left out.
+- The reasons for holding a name, the words of the other three verdicts and of a collision's label, and the note on dropped letters.
 - Passing each file to the proved code, laying out the cells under their headings, and printing them.
 
 test/model.py compares every cell that the built program prints with a brute-force model, on up to three random tables at a time. test/large.sh runs it on 160,000 names.
