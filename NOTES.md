@@ -1,29 +1,35 @@
 # Notes
 
 ## Open questions
-- **Is a "source spelling" any string of the source alphabet, or only a name in the register?** Taken as any string, since whoever converts a name back may not have the register. So under a table that drops a letter, such as ь, no name is reversible: the letter could have stood anywhere. The report counts apart the names for which that is the only doubt.
-- **Do tables need rules for groups of letters, such as ия, or for a place in the word?** Taken as no. A table spells one Cyrillic letter at a time, and a row for several is refused.
-- **Should a Latin lookalike be corrected?** Taken as no. The name is held, and the report suggests the Cyrillic letter, if the source alphabet has one that looks the same.
-- **Are Shu and SHU identical?** Taken as no. Names collide when their Latin spellings match exactly, capitals included. Only spaces around them are ignored, such as the one that's left when the ь of Тобол ь is dropped. Two spaces inside a name still differ from one.
-- **Where is a capital filed if two letters share it?** Taken as under the earlier, since a reader can't tell which it is. With `I i` and `I ı`, Inder (Индер) is filed under i, before Ińkár (Іңкәр), and ABAI isn't filed with Abaı. Filing by the letter that was meant would change Moved and To refile.
-- **Should a capital pass to the next letter if its own has none?** Taken as no. If һ is dropped, or is an apostrophe, Һан is an or 'an, and not An or 'An. So it doesn't collide with Ан.
-- **Is an initial all capitals in a name that is?** Taken as no, since only its neighbors are looked at. Ш. УӘЛИХАНОВ is Sh. ÝÁLIHANOV, and not SH. ÝÁLIHANOV.
-- **Should a digit typed for a letter hold the name?** Taken as no, since only Latin lookalikes are asked for. If digits are signs, 0рал with a zero is converted to 0ral.
+- **How does a group take capitals if one of its source letters has none?** Taken as that letter standing unchanged in every form. If ь is listed alone, `ль lj` gives ALJFA for АЛьФА. Where Ль fits both as capitalized and as all capitals, it's Lj, as an initial is Sh. Beside a group, such a letter is part of the word, but is neither small nor a capital. The alternative is that such a group has no all-caps form.
 
 ## Rules that must always hold
-1. A name is called reversible only when exactly one source spelling produces it.
+1. A name is called reversible only when exactly one source spelling produces it. Where the table drops nothing, every such name is.
 2. Distinct names that become identical are always reported together.
-3. An unmapped letter holds the name for review. So does a Latin lookalike.
+3. An unmapped letter, which is one that conversion reaches where no row fits, holds the name for review. So does a Latin lookalike.
 4. Capitalization follows the supplied pairs, including for dotted and dotless letters.
 5. An index follows the supplied letter order.
 6. No name goes missing: under each table, it's either in the index or held for review, and only once.
 7. How an accent was typed, as one character or as two, makes no difference.
+8. Of the rows that fit at the next letter, the one with most letters is used. Among equals, both marks come first, then ^, then $, then neither. The rows' order makes no difference.
+9. Every listed way back converts to that very Latin.
 
 ## Other rules
-- A capital with a spelling of several letters is all capitals (SH) if a capital follows it, or if one comes before it and no small letter follows. Otherwise it's Sh.
-- The way back follows the same rule. If Ш is Sh, then SHU can be ШУ, but SH alone can't be Ш.
+- A source spelling is any string of the source alphabet, in the register or not. So under a table that drops a letter, no name is reversible. The report counts apart the names for which that is the only doubt.
+- A lookalike is held, and never corrected. The report suggests the Cyrillic letter, if the source alphabet has one that looks the same.
+- A digit that's a sign doesn't hold a name, so 0рал with a zero is 0ral.
+- Names collide when their Latin matches exactly, so Shu and SHU differ. Only spaces around them are ignored, and two spaces inside a name differ from one.
+- A capital that two letters share is filed under the earlier.
+- A capital doesn't pass on from a letter whose own row gives it none. If һ is dropped, or is an apostrophe, Һан is an or 'an.
+- A word is a run of source letters, including those that are dropped or unmapped. Any other character ends it, even a lookalike, and is neither small nor a capital.
+- Under a row for one letter, marked or not, a capital is all capitals (SH) if a capital follows it, or if one comes before it and no small letter follows. Otherwise it's Sh, even as an initial in Ш. УӘЛИХАНОВ.
+- A group fits when it's small, when only its first letter is a capital and no capital is beside it, or when it's all capitals and no small letter is beside it.
+- Conversion goes on after an unmapped character, and a held name only gets reasons for those that were left unmapped.
+- A name only "loses a letter" if a (dropped) row was used for it.
+- The way back follows the same rules. If Ш is Sh, then SHU can be ШУ, but SH alone can't be Ш.
 - Capitals are part of a source spelling. If Ь and ь both become an apostrophe, a name with either is ambiguous.
-- The listed ways back leave out the endless ones that add a dropped letter. If there are no others, the row says "the same, with ь added".
+- The listed ways back only leave out those for which a (dropped) row is used. If there are no others, the row says "the same, with ь added".
+- Ways back are listed by the rows that they use, from the left: in the order of rule 8, and then in the source alphabet's, with small letters before capitals.
 - Places that already have the same name aren't a collision, but they're all listed if a different name joins them.
 - Names that lose all their letters collide under the label (blank).
 - A held name is in neither that table's old index nor its new one, so holding it moves nothing. It's in no collision either.
@@ -36,3 +42,4 @@
 - The register's header decides its separator: a comma, a semicolon, a tab or a bar, whichever finds the columns name and id. With only one column, it's a comma.
 - An alphabet is refused if it has a capital or a small letter of another script, such as a Latin i in the source alphabet, or a Greek ο in a Latin one.
 - An all-caps form is refused if it adds a sign or a small letter to its capital, as the remark in `Ş ş (sh)` would.
+- A table is refused if a left side repeats an earlier one, marks included, or isn't one to four small source letters with perhaps ^ before them and $ after, or if it drops a group or a marked letter.
