@@ -1,181 +1,175 @@
-// A conversion table, which spells a name in Latin one character at a time, and finds the ways
-// back from the Latin.
-part proofs/conversion
+// A conversion table, which spells a name in Latin from left to right.
+part ways_back, proofs/conversion
 
-import ./context { Context, Form }
-import ./readings { Limit, Piece }
+import ./spelling { Case, Spelling }
 
-pub type Case = small | capital | caseless
-
-// How one source character is written. `case` is that character's own. The two texts differ for
-// a capital such as Ш, which is Sh in Шу and SH in ШУ. Both are empty for a dropped letter.
-pub data Spelling { case: Case, usual: Text, among_capitals: Text }
-  where case is :capital or usual == among_capitals
-
-fn Spelling.piece(self, source: Char, is_all_caps: Bool) -> Piece<Char> {
-  form: Form = match @case {
-    :caseless => :caseless
-    :small => :small
-    :capital if @usual == @among_capitals => :capital
-    :capital => if is_all_caps { :all_caps } else { :capitalized }
+pub type Table {
+  pub readonly cases: Map<Char, Case>,  // For each letter of the source alphabet.
+  // Each is known by its number, which is its position here.
+  pub readonly spellings: List<Spelling>,
+  by_first_letter: Map<Char, List<Int>>,
+  by_first_byte: Map<u8?, List<Int>>,  // Of the Latin, so the dropped letters are under none.
+}
+  claim every j, later in @spellings {
+    every i in 0..j { not later.beats(@spellings[i]) }
   }
+  claim is_index(@by_first_letter, @spellings.map(spelling => spelling.letters[0]))
+  claim is_index(@by_first_byte, @spellings.map(spelling => spelling.latin.get(0)))
 
-  Piece { text: if is_all_caps { @among_capitals } else { @usual }, meaning: source, form }
+pub fn Table.new(cases: Map<Char, Case>, spellings: [Spelling]) -> Table {
+  claim identical(result.cases, cases) and is_permutation(result.spellings, spellings)
+
+  ranked = spellings.sorted_by(spelling => spelling.rank())
+  Table {
+    cases,
+    by_first_letter: index_of(ranked.map(spelling => spelling.letters[0])),
+    by_first_byte: index_of(ranked.map(spelling => spelling.latin.get(0))),
+    spellings: ranked,
+  }
 }
 
-pub type Table { pub readonly spellings: Map<Char, Spelling>, pieces: List<Piece<Char>> }
-  // The way back knows every spelling that the way forward can write.
-  claim every source, spelling in @spellings {
-    @pieces.has(spelling.piece(source, false)) and @pieces.has(spelling.piece(source, true))
-  }
-  // And it knows no other.
-  claim every piece in @pieces {
-    @spellings.get(piece.meaning) is some(spelling)
-      and piece == spelling.piece(piece.meaning, piece.form is :all_caps)
-  }
-
-pub fn Table.new(spellings: Map<Char, Spelling>) -> Table {
-  claim identical(result.spellings, spellings)
-
-  var pieces = List<Piece<Char>>()
-  for source, spelling in spellings {
-    pieces.push(spelling.piece(source, is_all_caps: false))
-    if spelling.among_capitals != spelling.usual {
-      pieces.push(spelling.piece(source, is_all_caps: true))
+// Whether the index lists just the positions that have each key, in order.
+spec fn is_index<K: Key>(index: Map<K, List<Int>>, keys: [K]) -> Bool {
+  (every at, key in keys { index.get(key) is some(found) and found.has(at) })
+    and every key, found in index {
+      found.size > 0 and every j, at in found {
+        0 <= at < keys.size and keys[at] == key and every i in 0..j { found[i] < at }
+      }
     }
+}
+
+fn index_of<K: Key + Copy>(keys: [K]) -> Map<K, List<Int>> {
+  claim is_index(result, keys)
+
+  var index = Map<K, List<Int>>()
+  for at, key in keys {
+    invariant is_index(index, keys[..at])
+
+    index.get_or_insert(key, []).push(at)
   }
 
-  Table { spellings, pieces }
+  index
 }
 
-pub fn Table.maps(self, character: Char) -> Bool { @spellings.has(character) }
+pub fn Table.case_of(self, character: Char) -> Case { @cases.get(character) else :gap }
 
-fn Table.case_at(self, name: [Char], at: Int) -> Case? { @spellings.get(try name.get(at))?.case }
+fn Table.last_case(self, spelling: Spelling) -> Case {
+  @case_of(spelling.letters[spelling.letters.size - 1])
+}
 
-fn Table.is_among_capitals(self, name: [Char], at: Size) -> Bool {
-  match @case_at(name, at + 1) {
-    some(:capital) => true
-    some(:small) => false
-    some(:caseless) | none => @case_at(name, at - 1) == :capital
+// Whether the spelling fits at the start of `rest`, which follows a character of this case.
+pub spec fn Table.fits(self, spelling: Spelling, before: Case, rest: [Char]) -> Bool {
+  size = spelling.letters.size
+  spelling.letters.is_prefix_of(rest)
+    and spelling.allows(before, if size < rest.size { @case_of(rest[size]) } else { :gap })
+}
+
+// The number of the spelling that's used there.
+pub spec fn Table.choice(self, before: Case, rest: [Char]) -> Int? {
+  claim if result is some(number) {
+    0 <= number < @spellings.size and @fits(@spellings[number], before, rest)
+  }
+
+  @spellings.find_where(spelling => @fits(spelling, before, rest))
+}
+
+// If any spelling fits then one is used, and none that fits should have been used in its place.
+pub proof fn best_is_chosen(table: Table, other: Spelling, before: Case, rest: [Char]) {
+  claim if table.spellings.has(other) and table.fits(other, before, rest) {
+    table.choice(before, rest) is some(number) and not other.beats(table.spellings[number])
   }
 }
 
-spec fn Table.has_case(self, name: [Char], at: Int, case: Case) -> Bool {
-  0 <= at < name.size and @spellings.get(name[at]) is some(spelling) and spelling.case == case
+fn Table.choose(self, before: Case, rest: [Char]) -> Int? {
+  claim result == @choice(before, rest)
+
+  for number in try @by_first_letter.get(try rest.first()) {
+    spelling = @spellings[number]
+    if not rest.starts_with(spelling.letters) { continue }
+    after = rest.get(spelling.letters.size).map(next => @case_of(next)) else Case.gap
+    if spelling.suits(before, after) { return number }
+  }
+
+  none
 }
 
-// It's SH if a capital follows, or if one comes before and no small letter follows. Else it's Sh.
-spec fn Table.is_all_caps_at(self, name: [Char], at: Int) -> Bool {
-  @has_case(name, at + 1, :capital)
-    or (@has_case(name, at - 1, :capital) and not @has_case(name, at + 1, :small))
+// Conversion either uses the spelling with this number, or passes over one character.
+type Step = spelled(Int) | unmapped(Char)
+
+spec fn Table.steps_for(self, before: Case, rest: [Char]) -> [Step] {
+  decreases rest.size
+
+  first = rest.first() else return []
+  number = @choice(before, rest)
+    else return [Step.unmapped(first)] + @steps_for(@case_of(first), rest[1..])
+
+  spelling = @spellings[number]
+  [Step.spelled(number)] + @steps_for(@last_case(spelling), rest[spelling.letters.size..])
 }
 
-pub spec fn Table.latin_at(self, name: [Char], at: Int) -> [u8] {
-  character = name.get(at) else return []
-  spelling = @spellings.get(character) else return []
-  if @is_all_caps_at(name, at) { spelling.among_capitals.bytes } else { spelling.usual.bytes }
+fn Table.steps(self, name: [Char]) -> List<Step> {
+  claim result == @steps_for(:gap, name)
+
+  var steps = List<Step>(), at = 0, before = Case.gap
+  while at < name.size {
+    invariant steps + @steps_for(before, name[at..]) == @steps_for(:gap, name)
+
+    if @choose(before, name[at..]) is some(number) {
+      steps.push(:spelled(number))
+      at += @spellings[number].letters.size
+    } else {
+      steps.push(:unmapped(name[at]))
+      at += 1
+    }
+
+    before = @case_of(name[at - 1])
+  }
+
+  steps
 }
 
-pub spec fn Table.latin_before(self, name: [Char], end: Int) -> [u8] {
-  range_list(0, end).flat_map(at => @latin_at(name, at))
+spec fn Table.latin_for(self, step: Step) -> [u8] {
+  :spelled(number) = step else return []
+  spelling = @spellings.get(number) else return []
+  spelling.latin.bytes
 }
 
-pub spec fn Table.latin_of(self, name: [Char]) -> [u8] { @latin_before(name, name.size) }
+pub spec fn Table.latin_after(self, before: Case, rest: [Char]) -> [u8] {
+  @steps_for(before, rest).flat_map(step => @latin_for(step))
+}
+
+pub spec fn Table.maps_after(self, before: Case, rest: [Char]) -> Bool {
+  every step in @steps_for(before, rest) { step is :spelled(_) }
+}
+
+pub spec fn Table.drops_after(self, before: Case, rest: [Char]) -> Bool {
+  any step in @steps_for(before, rest) { step is :spelled(_) and @latin_for(step).size == 0 }
+}
+
+pub spec fn Table.latin_of(self, name: [Char]) -> [u8] { @latin_after(:gap, name) }
+
+pub spec fn Table.maps(self, name: [Char]) -> Bool { @maps_after(:gap, name) }
 
 pub fn Table.convert(self, name: [Char]) -> Text? {
   // A name is converted exactly when all of it is mapped.
-  claim (result is not none) == every character in name { @spellings.has(character) }
+  claim (result is not none) == @maps(name)
   claim if result is some(text) { text == @latin_of(name) }
 
   var latin = ""
-  for at, character in name {
-    invariant latin == @latin_before(name, at)
+  steps = @steps(name)
+  for at, step in steps {
+    invariant latin == steps[..at].flat_map(done => @latin_for(done))
 
-    spelling = try @spellings.get(character)
-    latin.add(if @is_among_capitals(name, at) { spelling.among_capitals } else { spelling.usual })
+    :spelled(number) = step else return none
+    latin.add(@spellings[number].latin)
   }
 
   latin
 }
 
-pub type Reversibility =
-  | reversible
-  | loses_letter       // The table drops one of the name's own letters.
-  | ambiguous          // Its Latin letters can be read in several ways.
-  | could_hide_letter  // They can be read in one way, but a dropped letter would leave no trace.
+// The characters at which conversion finds no spelling that fits.
+pub fn Table.unmapped(self, name: [Char]) -> List<Char> {
+  claim (result.size == 0) == @maps(name)
 
-spec fn Spelling.is_dropped(self) -> Bool { @usual.size == 0 or @among_capitals.size == 0 }
-
-pub spec fn Table.verdict_on(self, name: [Char], latin: [u8]) -> Reversibility {
-  if any letter in name {
-    @spellings.get(letter) is some(spelling) and spelling.is_dropped()
-  } {
-    return :loses_letter
-  }
-
-  if readings.true_count(@pieces, latin, :open) != 1 { return :ambiguous }
-  if any _, spelling in @spellings { spelling.is_dropped() } {
-    :could_hide_letter
-  } else {
-    :reversible
-  }
-}
-
-// `latin` is what the name converts to.
-pub fn Table.reversibility(self, name: [Char], latin: Str) -> Reversibility {
-  claim result == @verdict_on(name, latin)
-  claim (result is :reversible)
-    == (readings.true_count(@pieces, latin, :open) == 1
-      and every piece in @pieces { piece.text.size > 0 })
-
-  if @pieces.any(piece => piece.text.is_empty() and name.has(piece.meaning)) {
-    return :loses_letter
-  }
-
-  if readings.count(@pieces, latin, 2) != 1 { return :ambiguous }
-  if @pieces.any(piece => piece.text.is_empty()) { :could_hide_letter } else { :reversible }
-}
-
-// No other source spelling, in the register or out of it, converts to a reversible name's Latin.
-pub proof fn reversible_has_one_source(table: Table, name: [Char], other: [Char]) {
-  claim if table.convert(name) is some(latin) and table.reversibility(name, latin) is :reversible {
-    if table.convert(other) == latin { other == name }
-  }
-
-  if table.convert(name) is some(latin) and table.reversibility(name, latin) is :reversible {
-    if table.convert(other) == latin { verdict_has_one_source(table, name, other) }
-  }
-}
-
-// The same, for the Latin and the verdict that an entry is known to have.
-pub proof fn verdict_has_one_source(table: Table, name: [Char], other: [Char]) {
-  require every character in name + other { table.spellings.has(character) }
-  require table.verdict_on(name, table.latin_of(name)) is :reversible
-  claim if table.latin_of(other) == table.latin_of(name) { other == name }
-
-  // Both are readings of the Latin, so if they differed it would have two.
-  name_is_reading(table, name)
-  name_is_reading(table, other)
-  if table.latin_of(other) == table.latin_of(name) and other != name {
-    readings.two_are_counted(table.pieces, name, other, table.latin_of(name), :open)
-  }
-}
-
-// Lists source spellings of the Latin, apart from those that have a dropped letter.
-pub fn Table.ways_back(self, latin: Str, limit: Limit) -> List<List<Char>> {
-  claim result.size == min(readings.true_count(@pieces, latin, :open), limit)
-
-  // Whoever converts a way back gets this very Latin.
-  claim every way in result {
-    (every character in way { @spellings.has(character) }) and @latin_of(way) == latin
-  }
-
-  ways = readings.list(@pieces, latin, limit)
-  prove every way in ways {
-    (every character in way { @spellings.has(character) }) and @latin_of(way) == latin
-  } by {
-    rest_converts(self, way, 0, latin, :open)
-  }
-
-  ways
+  @steps(name).filter_map(step => if step is :unmapped(character) { character } else { none })
 }

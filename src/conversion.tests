@@ -1,15 +1,18 @@
 // Takes rows such as "Шш/sh/Sh/SH". A space is kept as it is.
 fn table_of(rows: Str) -> Table {
-  var spellings = Map<Char, Spelling>()
-  spellings[' '] = Spelling { case: :caseless, usual: " ", among_capitals: " " }
+  var cases = Map<Char, Case>()
+  var spellings: List<Spelling> = [Spelling { letters: [' '], latin: " " }]
   for row in rows.words() {
     [pair, small, usual, among_capitals] = row.split('/').list() else panic("a row has four parts")
     letters = pair.char_list()
-    spellings[letters[0]] = Spelling { case: :capital, usual, among_capitals }
-    spellings[letters[1]] = Spelling { case: :small, usual: small, among_capitals: small }
+    cases[letters[0]] = :capital
+    cases[letters[1]] = :small
+    spellings.push(Spelling { letters: [letters[0]], latin: usual, form: :capitalized })
+    spellings.push(Spelling { letters: [letters[0]], latin: among_capitals, form: :all_caps })
+    spellings.push(Spelling { letters: [letters[1]], latin: small })
   }
 
-  Table(spellings)
+  Table(cases, spellings)
 }
 
 const digraphs = "Сс/s/S/S Уу/u/U/U Хх/h/H/H Шш/sh/Sh/SH"
@@ -82,4 +85,13 @@ test "the ways back agree with converting every short name" {
     expect is_reversible == (names.size == 1)
     expect table.ways_back(written, 1000).sorted() == names.map(name => name.char_list()).sorted()
   }
+}
+
+test "a text with 2^5000 ways back stops at the limit" {
+  expect table_of("Ии/i/I/I Йй/i/I/I").ways_back("i".repeat(5000), 3).size == 3
+}
+
+test "2^5000 guesses that only fail at the last letter don't hold up the search" {
+  table = table_of("Бб/b/B/B Вв/ba/Ba/BA Гг/aa/Aa/AA Дд/aa/Aa/AA")
+  expect table.ways_back("Ba" + "aa".repeat(5000), 1) == [("В" + "г".repeat(5000)).char_list()]
 }

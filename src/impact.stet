@@ -29,7 +29,7 @@ pub type Impact {
   claim is_new_index(@index, @entries)
 
 spec fn needs_review(place: Place, table: Table) -> Bool {
-  place.name.size == 0 or any letter in place.name.char_list() { not table.spellings.has(letter) }
+  place.name.size == 0 or not table.maps(place.name.char_list())
 }
 
 // The entry has its own name's spelling, verdict and place in the proposed order.

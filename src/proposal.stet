@@ -4,8 +4,9 @@ part proofs/proposal
 import ./alphabet { Alphabet, Forms, Letter }
 import ./alphabet_file { Source }
 import ./characters
-import ./conversion { Spelling, Table }
+import ./conversion { Table }
 import ./sections { Invalid, Row }
+import ./spelling { Case, Spelling }
 
 // Dropping a letter has to be asked for, so that a row that was left unfinished can't lose one.
 const dropped = "(dropped)"
@@ -16,20 +17,19 @@ pub type Proposal {
   pub readonly table: Table,
 }
   // The table only reads the source's letters, and only writes its own alphabet's.
-  claim every character, spelling in @table.spellings {
-    @source.can_write("{character}")
-      and @alphabet.can_write(spelling.usual)
-      and @alphabet.can_write(spelling.among_capitals)
+  claim every spelling in @table.spellings {
+    (every character in spelling.letters { @source.can_write("{character}") })
+      and @alphabet.can_write(spelling.latin)
   }
 
 // Every name that's converted can be filed, in the old index and in the new one.
 pub proof fn converted_can_be_filed(proposal: Proposal, name: Str) {
-  require every character in name.char_list() { proposal.table.spellings.has(character) }
+  require proposal.table.maps(name.char_list())
   claim proposal.source.can_write(name)
   claim proposal.alphabet.can_write(proposal.table.latin_of(name.char_list()))
 
   characters_rejoin(name)
-  start_can_be_filed(proposal, name.char_list(), name.char_list().size)
+  rest_can_be_filed(proposal, name.char_list(), :gap)
 }
 
 spec fn is_row_for(row: Row, small: [u8]) -> Bool {
@@ -41,37 +41,34 @@ spec fn row_gives(row: Row, alphabet: Alphabet, forms: Forms) -> Bool {
   row.words is [_, latin] and alphabet.gives(if latin == dropped { "" } else { latin }, forms)
 }
 
-spec fn keeps_sign(sign: Letter, character: Char, spelling: Spelling) -> Bool {
-  sign.small == "{character}"
-    and spelling == Spelling { case: :caseless, usual: sign.small, among_capitals: sign.small }
+spec fn keeps_sign(sign: Letter, spelling: Spelling) -> Bool {
+  joined(spelling.letters) == sign.small and spelling.latin == sign.small and spelling.form is :only
 }
 
-spec fn spells_letter(letter: Letter, forms: Forms, character: Char, spelling: Spelling) -> Bool {
-  if letter.small == "{character}" {
-    case: conversion.Case = if letter.capital == letter.small { :caseless } else { :small }
-    spelling == Spelling { case, usual: forms.small, among_capitals: forms.small }
+spec fn spells_letter(letter: Letter, forms: Forms, spelling: Spelling) -> Bool {
+  if joined(spelling.letters) == letter.small {
+    spelling.form is :only and spelling.latin == forms.small
   } else {
-    letter.capital == "{character}"
-      and spelling
-        == Spelling { case: :capital, usual: forms.capitalized, among_capitals: forms.all_caps }
+    joined(spelling.letters) == letter.capital
+      and (spelling.form is :all_caps or spelling.latin == forms.capitalized)
+      and (spelling.form is :capitalized or spelling.latin == forms.all_caps)
   }
 }
 
-spec fn maps(spellings: Map<Char, Spelling>, text: [u8]) -> Bool {
-  any character, _ in spellings { text == "{character}" }
+spec fn maps(spellings: [Spelling], text: [u8]) -> Bool {
+  any spelling in spellings { joined(spelling.letters) == text }
 }
 
 // The table only keeps signs, and spells letters as their rows and the pairs say.
 spec fn Proposal.adds_nothing(self, rows: [Row], source: Source) -> Bool {
-  every character, spelling in @table.spellings {
-    (any sign in source.signs { keeps_sign(sign, character, spelling) })
-      or any letter in source.letters {
-        any row in rows {
-          is_row_for(row, letter.small) and any forms: Forms {
-            row_gives(row, @alphabet, forms) and spells_letter(letter, forms, character, spelling)
-          }
+  every spelling in @table.spellings {
+    (any sign in source.signs { keeps_sign(sign, spelling) }) or any letter in source.letters {
+      any row in rows {
+        is_row_for(row, letter.small) and any forms: Forms {
+          row_gives(row, @alphabet, forms) and spells_letter(letter, forms, spelling)
         }
       }
+    }
   }
 }
 
@@ -117,8 +114,9 @@ pub fn Proposal.read(text: Str, source: Source) -> Proposal {
 }
 
 pub fn Proposal.dropped_letters(self) -> List<Text> {
-  @table.spellings.filter_map((letter, spelling) => {
-    if spelling.usual.is_empty() and spelling.case is not :capital { "{letter}" } else { none }
+  @table.spellings.filter_map(spelling => {
+    letter = spelling.letters[0]
+    if spelling.is_dropped() and @table.case_of(letter) is not :capital { "{letter}" } else { none }
   })
 }
 
@@ -169,12 +167,10 @@ fn identify(word: Str) -> Text {
 
 // Signs are kept, and a capital's spelling follows from its small letter's.
 fn table_for(source: Source, spelled: Map<Text, Forms>) -> Table {
-  claim every character, spelling in result.spellings {
-    (any sign in source.signs { keeps_sign(sign, character, spelling) })
-      or any letter in source.letters {
-        spelled.get(letter.small) is some(forms)
-          and spells_letter(letter, forms, character, spelling)
-      }
+  claim every spelling in result.spellings {
+    (any sign in source.signs { keeps_sign(sign, spelling) }) or any letter in source.letters {
+      spelled.get(letter.small) is some(forms) and spells_letter(letter, forms, spelling)
+    }
   }
 
   claim every sign in source.signs { maps(result.spellings, sign.small) }
@@ -184,40 +180,36 @@ fn table_for(source: Source, spelled: Map<Text, Forms>) -> Table {
     }
   }
 
-  var spellings = Map<Char, Spelling>()
-  for sign in source.signs {
-    spellings[only_character(sign.small)] = Spelling {
-      case: :caseless,
-      usual: sign.small,
-      among_capitals: sign.small,
-    }
-  }
-
-  for at, letter in source.letters {
-    invariant every done in source.letters[..at] {
-      if spelled.has(done.small) {
-        maps(spellings, done.small) and maps(spellings, done.capital)
-      }
-    }
-
+  var spellings =
+    source.signs.map(sign => Spelling { letters: [only_character(sign.small)], latin: sign.small })
+  for letter in source.letters {
     forms = spelled.get(letter.small) else continue
-    case: conversion.Case = if letter.has_capital() { :small } else { :caseless }
-    spellings[only_character(letter.small)] = Spelling {
-      case,
-      usual: forms.small,
-      among_capitals: forms.small,
-    }
-
-    if letter.has_capital() {
-      spellings[only_character(letter.capital)] = Spelling {
-        case: :capital,
-        usual: forms.capitalized,
-        among_capitals: forms.all_caps,
-      }
+    spellings.push(Spelling { letters: [only_character(letter.small)], latin: forms.small })
+    if not letter.has_capital() { continue }
+    capital = Spelling { letters: [only_character(letter.capital)], latin: forms.capitalized }
+    if forms.all_caps == forms.capitalized {
+      spellings.push(capital)
+    } else {
+      spellings.push(Spelling { ..capital, form: :capitalized })
+      spellings.push(Spelling { ..capital, latin: forms.all_caps, form: :all_caps })
     }
   }
 
-  Table(spellings)
+  Table(cases_of(source), spellings)
+}
+
+fn cases_of(source: Source) -> Map<Char, Case> {
+  var cases = Map<Char, Case>()
+  for letter in source.letters {
+    if letter.has_capital() {
+      cases[only_character(letter.small)] = :small
+      cases[only_character(letter.capital)] = :capital
+    } else {
+      cases[only_character(letter.small)] = :caseless
+    }
+  }
+
+  cases
 }
 
 fn only_character(text: Str) -> Char {

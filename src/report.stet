@@ -180,8 +180,7 @@ pub proof fn reversible_row_has_one_source(report: Report, position: Int, other:
   table = report.impact.proposal.table
   if report.impact.index.get(position) is some(was) {
     entry = report.impact.entries[was]
-    if entry.reversibility is :reversible
-        and every letter in other { table.spellings.has(letter) } {
+    if entry.reversibility is :reversible and table.maps(other) {
       conversion.verdict_has_one_source(table, entry.place.name.char_list(), other)
     }
   }
@@ -309,14 +308,11 @@ fn Report.held_rows(self) -> List<List<Text>> {
 // A source alphabet can't have a Latin letter, so every lookalike is among the unmapped characters.
 fn Report.reasons_to_hold(self, name: Str) -> List<Text> {
   // A held name that had no reason would have no row.
-  claim result.size > 0
-    or (name.size > 0
-      and every letter in name.char_list() { @impact.proposal.table.spellings.has(letter) })
+  claim result.size > 0 or (name.size > 0 and @impact.proposal.table.maps(name.char_list()))
 
   if name.is_empty() { return ["the name is blank"] }
   lookalikes = UnicodeData.lookalikes(name)
-  unmapped =
-    Set.of(name.char_list().filter(character => not @impact.proposal.table.maps(character)))
+  unmapped = Set.of(@impact.proposal.table.unmapped(name.char_list()))
   unmapped.map(character => match lookalikes.first_where(found => found.typed == character) {
     some(lookalike) => explain(lookalike, @impact.proposal.source)
     none => "unmapped {characters.describe(character)}"

@@ -1,76 +1,42 @@
-// Shows that the readings of a Latin text are just the names that convert to it.
+// Shows that the search for ways back finds just the names that convert to a Latin text.
 part of conversion
 
-// The piece that converting the name writes at this position.
-spec fn Table.piece_at(self, name: [Char], at: Int) -> Piece<Char>? {
-  character = try name.get(at)
-  spelling = try @spellings.get(character)
-  spelling.piece(character, @is_all_caps_at(name, at))
+spec fn Table.letters_of(self, numbers: [Int]) -> [Char] {
+  numbers.flat_map(number => if @spellings.get(number) is some(spelling) {
+    spelling.letters[..]
+  } else {
+    []
+  })
 }
 
-// Whether the context agrees with the characters on both sides of this position.
-spec fn Table.suits(self, here: Context, name: [Char], at: Int) -> Bool {
-  here.is_capital == @has_case(name, at - 1, :capital)
-    and if @has_case(name, at, :capital) {
-      here.capital
-    } else if @has_case(name, at, :small) {
-      here.small
-    } else {
-      here.caseless
-    }
+// Whether converting the letters of these spellings would choose just these.
+spec fn Table.confirms(self, before: Case, numbers: [Int]) -> Bool {
+  decreases numbers.size
+
+  first = numbers.first() else return true
+  @choice(before, @letters_of(numbers)) == first
+    and @confirms(@last_case(@spellings[first]), numbers[1..])
 }
 
-spec fn Table.context_at(self, name: [Char], at: Int) -> Context {
-  decreases at
-
-  if at <= 0 { return :open }
-  last = @piece_at(name, at - 1) else return :open
-  @context_at(name, at - 1).after(last.form) else :open
+spec fn Table.guesses_for(self, text: [u8]) -> [Int] {
+  first = text.first() else return []
+  numbers = @by_first_byte.get(first) else return []
+  numbers
 }
 
-proof fn name_is_reading(table: Table, name: [Char]) {
-  require every character in name { table.spellings.has(character) }
-  claim readings.is_reading(table.pieces, name, table.latin_of(name), :open)
+// The ways to read the text after some guesses, if the first `tried` of the next are left out.
+spec fn Table.endings(self, before: Case, guessed: [Int], text: [u8], tried: Int) -> [[Char]] {
+  decreases (text.size, @guesses_for(text).size - tried)
 
-  start_is_spelled(table, name, name.size)
-}
-
-proof fn start_is_spelled(table: Table, name: [Char], size: Int) {
-  require 0 <= size <= name.size, every character in name { table.spellings.has(character) }
-  decreases size
-  claim table.suits(table.context_at(name, size), name, size)
-  claim readings.spells(
-    table.pieces,
-    name[..size],
-    table.latin_before(name, size),
-    :open,
-    table.context_at(name, size),
-  )
-
-  last = size - 1
-  if table.piece_at(name, last) is some(piece) {
-    start_is_spelled(table, name, last)
-    (latin, here) = (table.latin_before(name, last), table.context_at(name, last))
-    readings.spells_one_more(table.pieces, name[..last], latin, :open, here, piece)
+  if text.size == 0 {
+    return if @confirms(before, guessed) { [[]] } else { [] }
   }
-}
 
-// If the rest of the name is a reading of the text, then the text is the rest of its Latin.
-proof fn rest_converts(table: Table, name: [Char], at: Int, text: [u8], here: Context) {
-  require 0 <= at <= name.size, readings.is_reading(table.pieces, name[at..], text, here)
-  require here.is_capital == table.has_case(name, at - 1, :capital)
-  decreases name.size - at
-  claim table.suits(here, name, at)
-  claim every character in name[at..] { table.spellings.has(character) }
-  claim table.latin_before(name, at) + text == table.latin_of(name)
-
-  if at < name.size {
-    first = table.pieces[readings.first_piece(table.pieces, name[at..], text, here)]
-    if here.after(first.form) is some(next) {
-      rest_converts(table, name, at + 1, text[first.text.size..], next)
-
-      // The contexts on both sides suit the name, so this is the form that converting would choose.
-      prove first.text == table.latin_at(name, at)
-    }
-  }
+  guess = @guesses_for(text).get(tried) else return []
+  others = @endings(before, guessed, text, tried + 1)
+  spelling = @spellings.get(guess) else return others
+  if spelling.latin.size == 0 or not text.starts_with(spelling.latin) { return others }
+  @endings(before, guessed + [guess], text[spelling.latin.size..], 0)
+      .map(ending => spelling.letters[..] + ending)
+    + others
 }

@@ -22,20 +22,8 @@ proof fn joined_reads_back(characters: [Char]) {
   }
 }
 
-proof fn start_can_be_filed(proposal: Proposal, name: [Char], size: Int) {
-  require 0 <= size <= name.size,
-    every character in name { proposal.table.spellings.has(character) }
-  decreases size
-  claim proposal.source.can_write(joined(name[..size]))
-  claim proposal.alphabet.can_write(proposal.table.latin_before(name, size))
-
-  if size > 0 {
-    last = size - 1
-    earlier = proposal.table.latin_before(name, last)
-    start_can_be_filed(proposal, name, last)
-    alphabet.writes_joined(proposal.source, joined(name[..last]), "{name[last]}")
-
-    // The Latin grows by one of the table's spellings, which its alphabet can write.
-    alphabet.writes_joined(proposal.alphabet, earlier, proposal.table.latin_at(name, last))
-  }
+proof fn rest_can_be_filed(proposal: Proposal, rest: [Char], before: Case) {
+  require proposal.table.maps_after(before, rest)
+  claim proposal.source.can_write(joined(rest))
+  claim proposal.alphabet.can_write(proposal.table.latin_after(before, rest))
 }

@@ -1,0 +1,51 @@
+// One way to write some source characters, and the neighbors that it needs.
+
+// What a character is in the source alphabet. A sign, any other character that isn't one of its
+// letters and the end of a name are all a `gap`.
+pub type Case = small | capital | caseless | gap
+
+// Which capitals a spelling is meant for.
+pub type Form =
+  | only         // It's written this way beside any letter.
+  | capitalized  // Ш as Sh.
+  | all_caps     // Ш as SH.
+
+pub type Letters = List<Char> where it.size > 0
+
+pub data Spelling { letters: Letters, latin: Text, form: Form = :only }
+
+pub fn Spelling.is_dropped(self) -> Bool { @latin.is_empty() }
+
+// It's SH if a capital follows, or if one comes before and no small letter follows. Else it's Sh.
+pub spec fn Spelling.allows(self, before: Case, after: Case) -> Bool {
+  is_all_caps = after is :capital or (before is :capital and after is not :small)
+  (if @form is :capitalized { not is_all_caps }) and (if @form is :all_caps { is_all_caps })
+}
+
+pub fn Spelling.suits(self, before: Case, after: Case) -> Bool {
+  claim result == @allows(before, after)
+
+  match @form {
+    :only => true
+    :capitalized => not is_among_capitals(before, after)
+    :all_caps => is_among_capitals(before, after)
+  }
+}
+
+fn is_among_capitals(before: Case, after: Case) -> Bool {
+  match after {
+    :capital => true
+    :small => false
+    :caseless | :gap => before is :capital
+  }
+}
+
+// Whether it takes more than these letters to tell if it fits at the first of them.
+pub fn Spelling.looks_past(self, letters: [Char]) -> Bool {
+  (@letters.size > letters.size or @form is not :only) and @letters.starts_with(letters)
+}
+
+pub spec fn Spelling.beats(self, other: Spelling) -> Bool { @letters.size > other.letters.size }
+
+// Of the spellings that fit, the one with the lowest rank is used.
+pub fn Spelling.rank(self) -> Int { -@letters.size }
