@@ -92,9 +92,7 @@ fn places_of(written: [Forms]) -> List<Piece<Int>> {
 
   var places = List<Piece<Int>>()
   for place, forms in written {
-    invariant every piece in places {
-      place_of(written, piece.text) == piece.meaning and piece.form is :caseless
-    }
+    invariant every piece in places { place_of(written, piece.text) == piece.meaning }
 
     invariant every done in 0..place { has_forms(places, written[done]) }
 
@@ -150,10 +148,9 @@ pub fn Alphabet.sort_key(self, text: Str) -> List<Int>? {
   claim (result is not none) == @can_write(text)
   claim if result is some(key) { key == @filing(text) }
 
-  proof counts_what_it_can_write(self, text)
+  proof reads_what_it_can_write(self, text)
   proof reads_longest_first(self, text)
-  var found = readings.list(@places, text, 1)
-  found.pop()
+  readings.read(@places, text)
 }
 
 // Whether the key is what's left of the whole when just the spaces at its ends are removed.

@@ -13,42 +13,38 @@ spec fn has_forms(places: [Piece<Int>], forms: Forms) -> Bool {
 }
 
 spec fn lists_each_form(places: [Piece<Int>], written: [Forms]) -> Bool {
-  (every piece in places {
-    place_of(written, piece.text) == piece.meaning and piece.form is :caseless
-  })
+  (every piece in places { place_of(written, piece.text) == piece.meaning })
     and (every forms in written { has_forms(places, forms) })
     and every j in 0..places.size {
       every i in 0..j { places[i].text.size >= places[j].text.size }
     }
 }
 
-proof fn counts_what_it_can_write(alphabet: Alphabet, text: [u8]) {
+proof fn reads_what_it_can_write(alphabet: Alphabet, text: [u8]) {
   decreases text.size
-  claim alphabet.can_write(text) == (readings.true_count(alphabet.places, text, :open) > 0)
+  claim alphabet.can_write(text) == readings.can_read(alphabet.places, text)
 
-  readings.counted_if_opened(alphabet.places, text)
   prove every size in 1..=text.size {
-    alphabet.can_write(text[size..])
-      == (readings.true_count(alphabet.places, text[size..], :open) > 0)
+    alphabet.can_write(text[size..]) == readings.can_read(alphabet.places, text[size..])
   } by {
-    counts_what_it_can_write(alphabet, text[size..])
+    reads_what_it_can_write(alphabet, text[size..])
   }
 }
 
 proof fn opens_if_it_fits(alphabet: Alphabet, piece: Piece<Int>, text: [u8]) {
   require alphabet.places.has(piece), text.starts_with(piece.text)
-  claim readings.opens(alphabet.places, piece, text, :open) == alphabet.fits(text, piece.text.size)
+  claim readings.opens(alphabet.places, piece, text) == alphabet.fits(text, piece.text.size)
 
-  counts_what_it_can_write(alphabet, text[piece.text.size..])
+  reads_what_it_can_write(alphabet, text[piece.text.size..])
 }
 
 proof fn reads_longest_first(alphabet: Alphabet, text: [u8]) {
   decreases text.size
-  claim readings.first_reading(alphabet.places, text, :open) == alphabet.filing(text)
+  claim readings.first_reading(alphabet.places, text) == alphabet.filing(text)
 
   places = alphabet.places
   size = alphabet.longest_fit(text, text.size)
-  first = places.find_where(piece => readings.opens(places, piece, text, :open))
+  first = places.find_where(piece => readings.opens(places, piece, text))
   if first is some(at) { opens_if_it_fits(alphabet, places[at], text) }
 
   if size > 0 {
