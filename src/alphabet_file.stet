@@ -17,6 +17,27 @@ pub fn Source.alphabet(self) -> Alphabet {
   Alphabet(@signs + @letters)
 }
 
+pub spec fn Source.pairs(self, small: Char, capital: Char) -> Bool {
+  any letter in @letters { letter.small == "{small}" and letter.capital == "{capital}" }
+}
+
+// Returns none if it isn't one of the small letters.
+pub fn Source.capital_of(self, small: Char) -> Char? {
+  claim if result is some(capital) { @pairs(small, capital) }
+
+  text = "{small}"
+  only_character((try @letters.first_where(letter => letter.small == text)).capital)
+}
+
+pub fn only_character(text: Str) -> Char {
+  proved require utf8_chars(text).size == 1
+  claim never panics
+  claim text == "{result}"
+
+  [only] = text.char_list() else panic("a source letter is one character")
+  only
+}
+
 // What a row lists.
 table Listed      | label: Str {
   sign            | "a sign"

@@ -1,15 +1,12 @@
 // A proposed Latin alphabet, with the table that converts to it.
 part proofs/proposal
 
-import ./alphabet { Alphabet, Forms, Letter }
-import ./alphabet_file { Source }
-import ./characters
+import ./alphabet { Alphabet, Letter }
+import ./alphabet_file { Source, only_character }
 import ./conversion { Table }
+import ./rule { Rule }
 import ./sections { Invalid, Row }
 import ./spelling { Case, Spelling }
-
-// Dropping a letter has to be asked for, so that a row that was left unfinished can't lose one.
-const dropped = "(dropped)"
 
 pub type Proposal {
   pub readonly source: Alphabet,
@@ -32,58 +29,74 @@ pub proof fn converted_can_be_filed(proposal: Proposal, name: Str) {
   rest_can_be_filed(proposal, name.char_list(), :gap)
 }
 
-spec fn is_row_for(row: Row, small: [u8]) -> Bool {
-  row.section is :spellings and row.words is [cyrillic, _] and cyrillic == small
-}
-
-// Whether these are the row's Latin and its capitals, by the alphabet's pairs.
-spec fn row_gives(row: Row, alphabet: Alphabet, forms: Forms) -> Bool {
-  row.words is [_, latin] and alphabet.gives(if latin == dropped { "" } else { latin }, forms)
-}
-
 spec fn keeps_sign(sign: Letter, spelling: Spelling) -> Bool {
-  joined(spelling.letters) == sign.small and spelling.latin == sign.small and spelling.form is :only
-}
-
-spec fn spells_letter(letter: Letter, forms: Forms, spelling: Spelling) -> Bool {
-  if joined(spelling.letters) == letter.small {
-    spelling.form is :only and spelling.latin == forms.small
-  } else {
-    joined(spelling.letters) == letter.capital
-      and (spelling.form is :all_caps or spelling.latin == forms.capitalized)
-      and (spelling.form is :capitalized or spelling.latin == forms.all_caps)
-  }
-}
-
-spec fn maps(spellings: [Spelling], text: [u8]) -> Bool {
-  any spelling in spellings { joined(spelling.letters) == text }
+  spelling.letters is [character]
+    and sign.small == "{character}"
+    and spelling == Spelling { letters: spelling.letters, latin: sign.small }
 }
 
 // The table only keeps signs, and spells letters as their rows and the pairs say.
 spec fn Proposal.adds_nothing(self, rows: [Row], source: Source) -> Bool {
   every spelling in @table.spellings {
-    (any sign in source.signs { keeps_sign(sign, spelling) }) or any letter in source.letters {
-      any row in rows {
-        is_row_for(row, letter.small) and any forms: Forms {
-          row_gives(row, @alphabet, forms) and spells_letter(letter, forms, spelling)
-        }
+    (any sign in source.signs { keeps_sign(sign, spelling) }) or any row in rows {
+      row.section is :spellings and any rule: Rule {
+        rule.is_read_from(row, source, @alphabet) and rule.gives(spelling)
       }
     }
   }
 }
 
-// It maps every sign, and both forms of every letter that has a row.
+spec fn has_signs(spellings: [Spelling], source: Source) -> Bool {
+  every sign in source.signs {
+    any spelling in spellings { keeps_sign(sign, spelling) }
+  }
+}
+
+spec fn has_rule(spellings: [Spelling], rule: Rule) -> Bool {
+  every spelling: Spelling {
+    if rule.gives(spelling) { spellings.has(spelling) }
+  }
+}
+
+// It keeps every sign, and has every form of every row.
 spec fn Proposal.omits_nothing(self, rows: [Row], source: Source) -> Bool {
-  (every sign in source.signs { maps(@table.spellings, sign.small) })
-    and every letter in source.letters {
-      if any row in rows { is_row_for(row, letter.small) } {
-        maps(@table.spellings, letter.small) and maps(@table.spellings, letter.capital)
+  has_signs(@table.spellings, source) and every row in rows {
+    if row.section is :spellings {
+      any rule: Rule {
+        rule.is_read_from(row, source, @alphabet) and has_rule(@table.spellings, rule)
       }
+    }
+  }
+}
+
+spec fn is_case_of(case: Case, character: Char, letter: Letter) -> Bool {
+  is_small = letter.small == "{character}"
+  is_capital = letter.capital == "{character}"
+  match case {
+    :small => is_small and not is_capital
+    :capital => is_capital and not is_small
+    :caseless => is_small and is_capital
+    :gap => false
+  }
+}
+
+spec fn has_case(cases: Map<Char, Case>, text: [u8]) -> Bool {
+  any character, _ in cases { text == "{character}" }
+}
+
+// Just the source's letters have a case, which their pairs give, whether or not they have a row.
+spec fn are_cases_of(cases: Map<Char, Case>, letters: [Letter]) -> Bool {
+  (every character, case in cases {
+    any letter in letters { is_case_of(case, character, letter) }
+  })
+    and every letter in letters {
+      has_case(cases, letter.small) and has_case(cases, letter.capital)
     }
 }
 
 pub fn Proposal.read(text: Str, source: Source) -> Proposal {
   claim if succeeds { result.source.letters == source.signs + source.letters }
+  claim if succeeds { are_cases_of(result.table.cases, source.letters) }
   claim if succeeds {
     any sections.read(from, _) returned rows {
       from == text
@@ -108,7 +121,7 @@ pub fn Proposal.read(text: Str, source: Source) -> Proposal {
 
   Proposal {
     source: cyrillic,
-    table: table_for(source, read_spellings(rows, source, latin)),
+    table: table_for(source, read_rules(rows, source, latin)),
     alphabet: latin,
   }
 }
@@ -120,85 +133,62 @@ pub fn Proposal.dropped_letters(self) -> List<Text> {
   })
 }
 
-// Returns the Latin for each small source letter that has a row.
-fn read_spellings(rows: [Row], source: Source, alphabet: Alphabet) -> Map<Text, Forms> {
+// Returns them in the source alphabet's order, so that the rows' order can't show in a report.
+fn read_rules(rows: [Row], source: Source, alphabet: Alphabet) -> List<Rule> {
   claim if succeeds {
-    every small, forms in result {
-      any row in rows { is_row_for(row, small) and row_gives(row, alphabet, forms) }
+    every rule in result {
+      any row in rows {
+        row.section is :spellings and rule.is_read_from(row, source, alphabet)
+      }
     }
   }
 
   claim if succeeds {
     every row in rows {
-      if row.section is :spellings { row.words is [small, _] and result.has(small) }
+      if row.section is :spellings {
+        any rule in result { rule.is_read_from(row, source, alphabet) }
+      }
     }
   }
 
-  claim if succeeds {
-    every _, forms in result { alphabet.can_write_each(forms) }
-  }
-
-  var spelled = Map<Text, Forms>()
+  var rules = List<Rule>(), spelled = Set<Text>()
   for row in rows.filter(row => row.section is :spellings) {
-    [cyrillic, latin] = row.words
-      else fail row.invalid("expected a small Cyrillic letter, and then its spelling or {dropped}")
-
-    if not source.letters.any(letter => letter.small == cyrillic) {
-      fail row.invalid("{identify(cyrillic)} isn't one small letter of the source alphabet")
+    if row.words is [cyrillic, _] {
+      if spelled.has(cyrillic) { fail row.invalid("{cyrillic} is spelled twice") }
+      spelled.add(cyrillic)
     }
 
-    if spelled.has(cyrillic) { fail row.invalid("{cyrillic} is spelled twice") }
-    forms = alphabet.forms(if latin == dropped { "" } else { latin })
-      else fail row.invalid("{identify(latin)} isn't written in this alphabet's small letters")
-
-    spelled[cyrillic] = forms
+    rules.push(Rule.read(row, source, alphabet))
   }
 
-  if spelled.is_empty() {
+  if rules.is_empty() {
     fail Invalid { line: none, message: "there's nothing under [spellings]" }
   }
 
-  spelled
+  order = source.letters.map(letter => only_character(letter.small))
+  rules.sort_by(rule => rule.left.small.filter_map(letter => order.find(letter)))
+  rules
 }
 
-fn identify(word: Str) -> Text {
-  if word.char_list() is [only] { characters.describe(only) } else { word }
-}
-
-// Signs are kept, and a capital's spelling follows from its small letter's.
-fn table_for(source: Source, spelled: Map<Text, Forms>) -> Table {
+fn table_for(source: Source, rules: [Rule]) -> Table {
   claim every spelling in result.spellings {
-    (any sign in source.signs { keeps_sign(sign, spelling) }) or any letter in source.letters {
-      spelled.get(letter.small) is some(forms) and spells_letter(letter, forms, spelling)
-    }
+    (any sign in source.signs { keeps_sign(sign, spelling) })
+      or any rule in rules { rule.gives(spelling) }
   }
 
-  claim every sign in source.signs { maps(result.spellings, sign.small) }
-  claim every letter in source.letters {
-    if spelled.has(letter.small) {
-      maps(result.spellings, letter.small) and maps(result.spellings, letter.capital)
-    }
-  }
+  claim has_signs(result.spellings, source)
+  claim every rule in rules { has_rule(result.spellings, rule) }
+  claim are_cases_of(result.cases, source.letters)
 
   var spellings =
     source.signs.map(sign => Spelling { letters: [only_character(sign.small)], latin: sign.small })
-  for letter in source.letters {
-    forms = spelled.get(letter.small) else continue
-    spellings.push(Spelling { letters: [only_character(letter.small)], latin: forms.small })
-    if not letter.has_capital() { continue }
-    capital = Spelling { letters: [only_character(letter.capital)], latin: forms.capitalized }
-    if forms.all_caps == forms.capitalized {
-      spellings.push(capital)
-    } else {
-      spellings.push(Spelling { ..capital, form: :capitalized })
-      spellings.push(Spelling { ..capital, latin: forms.all_caps, form: :all_caps })
-    }
-  }
-
+  for rule in rules { spellings.append(rule.spellings()) }
   Table(cases_of(source), spellings)
 }
 
 fn cases_of(source: Source) -> Map<Char, Case> {
+  claim are_cases_of(result, source.letters)
+
   var cases = Map<Char, Case>()
   for letter in source.letters {
     if letter.has_capital() {
@@ -210,13 +200,4 @@ fn cases_of(source: Source) -> Map<Char, Case> {
   }
 
   cases
-}
-
-fn only_character(text: Str) -> Char {
-  proved require utf8_chars(text).size == 1
-  claim never panics
-  claim text == "{result}"
-
-  [only] = text.char_list() else panic("a source letter is one character")
-  only
 }

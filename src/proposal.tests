@@ -53,9 +53,71 @@ test "a mistake in a table is refused, with its line" {
   expect mistake("") == "0: there's nothing under [spellings]"
   expect mistake("ь") == "4: expected a small Cyrillic letter, and then its spelling or (dropped)"
   expect mistake("а a\nа aa") == "5: а is spelled twice"
-  expect mistake("ия a") == "4: ия isn't one small letter of the source alphabet"
   expect mistake("a a")
     == "4: a (U+0061 LATIN SMALL LETTER A) isn't one small letter of the source alphabet"
   expect mistake("а ab") == "4: ab isn't written in this alphabet's small letters"
   expect mistake("а Aa") == "4: Aa isn't written in this alphabet's small letters"
+}
+
+test "a mistake in a group is refused, with its line" {
+  expect mistake("ияия a") == "none"
+  expect mistake("ияияи a") == "4: ияияи has to have 1 to 4 letters"
+  expect mistake("ия a\nяи a\nия aa") == "6: ия is spelled twice"
+  expect mistake("ия (dropped)") == "4: ия can't be dropped, since it isn't just one letter"
+  expect mistake("иЯ a")
+    == "4: Я (U+042F CYRILLIC CAPITAL LETTER YA) isn't one small letter of the source alphabet"
+  expect mistake("и-я a")
+    == "4: - (U+002D HYPHEN-MINUS) isn't one small letter of the source alphabet"
+}
+
+// Takes rows with commas between them, and lists them both forward and backward.
+fn with_rows(rows: Str) -> Text {
+  var listed = rows.split(',').list()
+  if each(false, true) { listed.reverse() }
+  (letters, _) = text_2021.cut_text("[spellings]")
+  "{letters}'\n[spellings]\n{listed.join("\n")}"
+}
+
+test "the longest group that fits at the next letter is used" {
+  text = with_rows("а a, б b, д d, аб e, абб f, бдд g")
+  expect converted(text, "аб абб аббб абдд бдд а-б") == "e f fb edd g a-b"
+}
+
+test "a group fits when it's small, capitalized or all capitals, if its neighbors agree" {
+  text = with_rows("а a, и i, я ä, ия iı")
+  expect converted(text, "ия Ия ИЯ иЯ") == "iı İı İI iÄ"
+  expect converted(text, "АияА аИяа АИЯА") == "AiıA aİıa AİIA"
+  expect converted(text, "АИя ИяА аИЯ ИЯа") == "Aİä İäA aİÄ İÄa"
+}
+
+test "a letter is only unmapped where no row fits" {
+  table = proposed(with_rows("а a, қ q, ия ia")).table
+  expect table.convert("Қия".char_list()) == "Qia"
+  expect table.unmapped("Қияаяиия".char_list()) == ['я', 'и']
+
+  // A source letter with no row is still a capital, but a Latin one isn't.
+  expect table.unmapped("СИя".char_list()) == ['С', 'И', 'я']
+  expect table.unmapped("ZИя".char_list()) == ['Z']
+}
+
+test "a letter with no capital stands unchanged in each form of a group" {
+  source = alphabet_file.read_source("[letters]\nА а\nЛ л\nь")
+  table = Proposal.read(with_rows("а a, л l, ь ', ль lj, ьа ya, ьь h"), source).table
+  expect table.convert("Ль Льа АЛьА АЛьа ьа ьА ьь".char_list()) == "Lj Lja ALJA ALya ya YA h"
+}
+
+fn ways_back(text: Str, latin: Str) -> Text {
+  ways = proposed(text).table.ways_back(latin, 9)
+  ways.map(way => way.map(letter => "{letter}").join("")).join(" | ")
+}
+
+test "letters that a group would take aren't a way back on their own" {
+  text = with_rows("а a, с s, х h, ш sh, сх s'h")
+  expect ways_back(text, "Asha") == "Аша" and ways_back(text, "As'ha") == "Асха"
+  expect ways_back(text, "AsHa") == "АсХа"
+}
+
+test "a way back may have a dropped letter, in a group" {
+  text = with_rows("д d, е e, и i, ъ (dropped), ъе ie")
+  expect ways_back(text, "Die") == "Дъе | Дие"
 }

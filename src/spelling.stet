@@ -7,8 +7,8 @@ pub type Case = small | capital | caseless | gap
 // Which capitals a spelling is meant for.
 pub type Form =
   | only         // It's written this way beside any letter.
-  | capitalized  // Ш as Sh.
-  | all_caps     // Ш as SH.
+  | capitalized  // Ш as Sh, or Ия as Ia.
+  | all_caps     // Ш as SH, or ИЯ as IA.
 
 pub type Letters = List<Char> where it.size > 0
 
@@ -16,10 +16,18 @@ pub data Spelling { letters: Letters, latin: Text, form: Form = :only }
 
 pub fn Spelling.is_dropped(self) -> Bool { @latin.is_empty() }
 
-// It's SH if a capital follows, or if one comes before and no small letter follows. Else it's Sh.
+pub fn Spelling.is_group(self) -> Bool { @letters.size > 1 }
+
+// Whether it may be used between characters of these cases.
 pub spec fn Spelling.allows(self, before: Case, after: Case) -> Bool {
-  is_all_caps = after is :capital or (before is :capital and after is not :small)
-  (if @form is :capitalized { not is_all_caps }) and (if @form is :all_caps { is_all_caps })
+  if @form is :only { return true }
+
+  // Ия can't have a capital beside it, and ИЯ can't have a small letter.
+  barred: Case = if @form is :capitalized { :capital } else { :small }
+  if @letters.size > 1 { return before != barred and after != barred }
+
+  // It's SH if a capital follows, or if one comes before and no small letter follows. Else it's Sh.
+  (@form is :all_caps) == (after is :capital or (before is :capital and after is not :small))
 }
 
 pub fn Spelling.suits(self, before: Case, after: Case) -> Bool {
@@ -27,6 +35,8 @@ pub fn Spelling.suits(self, before: Case, after: Case) -> Bool {
 
   match @form {
     :only => true
+    :capitalized if @is_group() => before is not :capital and after is not :capital
+    :all_caps if @is_group() => before is not :small and after is not :small
     :capitalized => not is_among_capitals(before, after)
     :all_caps => is_among_capitals(before, after)
   }

@@ -1,0 +1,110 @@
+// A row under [spellings], and the spellings that it stands for.
+import ./alphabet { Alphabet, Forms }
+import ./alphabet_file { Source, only_character }
+import ./characters
+import ./sections { Row }
+import ./spelling { Letters, Spelling }
+
+// Dropping a letter has to be asked for, so that a row that was left unfinished can't lose one.
+const dropped = "(dropped)"
+
+const max_letters = 4
+
+pub data Rule { left: LeftSide, latin: Forms }
+
+// A letter that has no capital stands for itself among the `capitals`.
+pub data LeftSide { small: Letters, capitals: Letters }
+
+spec fn LeftSide.is_read_from(self, word: [Char], source: Source) -> Bool {
+  word == @small
+    and @capitals.size == @small.size <= 4
+    and every at, small in @small { source.pairs(small, @capitals[at]) }
+}
+
+fn LeftSide.read(word: Str, row: Row, source: Source) -> LeftSide {
+  claim if succeeds { result.is_read_from(word.char_list(), source) }
+
+  small = word.char_list()
+  capitals = small.map(
+    letter => source.capital_of(letter) else fail row.invalid(
+      "{characters.describe(letter)} isn't one small letter of the source alphabet"
+    )
+  )
+
+  if not (1 <= small.size <= max_letters) {
+    fail row.invalid("{word} has to have 1 to {max_letters} letters")
+  }
+
+  LeftSide { small, capitals }
+}
+
+// Whether it has the row's letters and its Latin, with their capitals by each alphabet's pairs.
+pub spec fn Rule.is_read_from(self, row: Row, source: Source, alphabet: Alphabet) -> Bool {
+  row.words is [cyrillic, latin]
+    and @left.is_read_from(cyrillic.char_list(), source)
+    and alphabet.gives(if latin == dropped { "" } else { latin }, @latin)
+    and alphabet.can_write_each(@latin)
+}
+
+pub fn Rule.read(row: Row, source: Source, alphabet: Alphabet) -> Rule {
+  claim if succeeds { result.is_read_from(row, source, alphabet) }
+
+  [cyrillic, latin] = row.words
+    else fail row.invalid("expected a small Cyrillic letter, and then its spelling or {dropped}")
+
+  left = LeftSide.read(cyrillic, row, source)
+  if latin == dropped and cyrillic.char_count() > 1 {
+    fail row.invalid("{cyrillic} can't be dropped, since it isn't just one letter")
+  }
+
+  forms = alphabet.forms(if latin == dropped { "" } else { latin })
+    else fail row.invalid("{identify(latin)} isn't written in this alphabet's small letters")
+
+  Rule { left, latin: forms }
+}
+
+fn identify(word: Str) -> Text {
+  if word.char_list() is [only] { characters.describe(only) } else { word }
+}
+
+// A rule gives up to three forms: small, with just its first letter a capital, and all capitals.
+// For one letter, the last two are a single spelling if they're written alike.
+pub spec fn Rule.gives(self, spelling: Spelling) -> Bool {
+  (small, capitals) = (@left.small, @left.capitals)
+  is_small = spelling.letters == small and spelling.latin == @latin.small
+  is_capitalized = capitals[0] != small[0]
+    and spelling.letters == capitals[..1] + small[1..]
+    and spelling.latin == @latin.capitalized
+  is_all_caps =
+    capitals != small and spelling.letters == capitals and spelling.latin == @latin.all_caps
+  are_alike = small.size == 1 and @latin.capitalized == @latin.all_caps
+  match spelling.form {
+    :only => is_small or (is_capitalized and are_alike)
+    :capitalized => is_capitalized and not are_alike
+    :all_caps => is_all_caps and not are_alike
+  }
+}
+
+pub fn Rule.spellings(self) -> List<Spelling> {
+  claim every spelling in result { @gives(spelling) }
+  claim every spelling: Spelling {
+    if @gives(spelling) { result.has(spelling) }
+  }
+
+  small = Spelling { letters: @left.small, latin: @latin.small }
+  capitalized = Spelling {
+    letters: @left.capitals[..1] + @left.small[1..],
+    latin: @latin.capitalized,
+    form: :capitalized,
+  }
+
+  all_caps = Spelling { letters: @left.capitals, latin: @latin.all_caps, form: :all_caps }
+
+  if all_caps.letters == small.letters { return [small] }
+  if capitalized.letters == small.letters { return [small, all_caps] }
+  if small.is_group() or capitalized.latin != all_caps.latin {
+    return [small, capitalized, all_caps]
+  }
+
+  [small, Spelling { ..capitalized, form: :only }]
+}
