@@ -63,7 +63,7 @@ test "a mistake in a group is refused, with its line" {
   expect mistake("ияия a") == "none"
   expect mistake("ияияи a") == "4: ияияи has to have 1 to 4 letters"
   expect mistake("ия a\nяи a\nия aa") == "6: ия is spelled twice"
-  expect mistake("ия (dropped)") == "4: ия can't be dropped, since it isn't just one letter"
+  expect mistake("ия (dropped)") == "4: ия can't be dropped, since it isn't one unmarked letter"
   expect mistake("иЯ a")
     == "4: Я (U+042F CYRILLIC CAPITAL LETTER YA) isn't one small letter of the source alphabet"
   expect mistake("и-я a")
@@ -120,4 +120,51 @@ test "letters that a group would take aren't a way back on their own" {
 test "a way back may have a dropped letter, in a group" {
   text = with_rows("д d, е e, и i, ъ (dropped), ъе ie")
   expect ways_back(text, "Die") == "Дъе | Дие"
+}
+
+test "a mistake in a row's marks is refused, with its line" {
+  expect mistake("а a\n^а a\nа$ a\n^а$ a\n^ияия$ a") == "none"
+  expect mistake("^а a\nа a\n^а aa") == "6: ^а is spelled twice"
+  for left in ["^", "$", "^$", "^ияияи$"] {
+    expect mistake("{left} a") == "4: {left} has to have 1 to 4 letters"
+  }
+
+  for left in ["а^", "$а", "^^а", "а$$", "и^я", "и$я", "$^"] {
+    expect mistake("{left} a")
+      == "4: {left} has a misplaced mark: ^ goes before the letters, and $ after them"
+  }
+
+  for left in ["^ь", "ь$", "^ь$"] {
+    expect mistake("{left} (dropped)")
+      == "4: {left} can't be dropped, since it isn't one unmarked letter"
+  }
+}
+
+test "among equals, both marks come first, then ^, then $, then neither" {
+  expect converted(with_rows("а a, а$ b, ^а d, ^а$ e"), "а ааа") == "e dab"
+}
+
+test "^ beats $, but a longer row beats both" {
+  expect converted(with_rows("а$ b, ^а d, аа f"), "а аа ааа") == "d f fb"
+}
+
+test "a space or a sign ends a word, but a dropped or unmapped letter doesn't" {
+  table = proposed(with_rows("е e, ^е ye, й$ y, ь (dropped)")).table
+  expect table.convert("е-е ей2е ье".char_list()) == "ye-ye yey2ye e"
+  expect table.unmapped("йь йс йz".char_list()) == ['й', 'й', 'с', 'z']
+}
+
+test "a marked letter keeps the rule for Sh and SH" {
+  expect converted(with_rows("л l, ^е ye, я$ ya"), "Е Ел ЕЛ ЛЯ лЯ") == "Ye Yel YEL LYA lYa"
+}
+
+test "a way back has to fit the edges of its words" {
+  text = with_rows("л l, е e, ^е ye, э e, ы y, й$ y")
+  expect ways_back(text, "El") == "Эл"
+  expect ways_back(text, "Yely") == "Елй | Елы | Ыелй | Ыелы | Ыэлй | Ыэлы"
+}
+
+test "a sign in the Latin only ends a word if its source was a sign" {
+  text = with_rows("л l, е e, ^е a, ь -")
+  expect ways_back(text, "l-a") == "л-е" and ways_back(text, "l-e") == "лье | лЬе"
 }

@@ -3,7 +3,7 @@ import ./alphabet { Alphabet, Forms }
 import ./alphabet_file { Source, only_character }
 import ./characters
 import ./sections { Row }
-import ./spelling { Letters, Spelling }
+import ./spelling { Letters, Marks, Spelling }
 
 // Dropping a letter has to be asked for, so that a row that was left unfinished can't lose one.
 const dropped = "(dropped)"
@@ -13,10 +13,12 @@ const max_letters = 4
 pub data Rule { left: LeftSide, latin: Forms }
 
 // A letter that has no capital stands for itself among the `capitals`.
-pub data LeftSide { small: Letters, capitals: Letters }
+pub data LeftSide { small: Letters, capitals: Letters, marks: Marks }
 
 spec fn LeftSide.is_read_from(self, word: [Char], source: Source) -> Bool {
-  word == @small
+  start: [Char] = if @marks.starts_word { ['^'] } else { [] }
+  end: [Char] = if @marks.ends_word { ['$'] } else { [] }
+  word == start + @small + end
     and @capitals.size == @small.size <= 4
     and every at, small in @small { source.pairs(small, @capitals[at]) }
 }
@@ -24,21 +26,26 @@ spec fn LeftSide.is_read_from(self, word: [Char], source: Source) -> Bool {
 fn LeftSide.read(word: Str, row: Row, source: Source) -> LeftSide {
   claim if succeeds { result.is_read_from(word.char_list(), source) }
 
-  small = word.char_list()
-  capitals = small.map(
-    letter => source.capital_of(letter) else fail row.invalid(
-      "{characters.describe(letter)} isn't one small letter of the source alphabet"
-    )
-  )
+  typed = word.char_list()
+  marks = Marks { starts_word: typed.first() == '^', ends_word: typed.last() == '$' }
+  small = typed[Int(marks.starts_word)..typed.size - Int(marks.ends_word)]
+  if small.has('^') or small.has('$') {
+    fail row.invalid("{word} has a misplaced mark: ^ goes before the letters, and $ after them")
+  }
+
+  capitals = small.map(letter => source.capital_of(letter) else {
+    described = characters.describe(letter)
+    fail row.invalid("{described} isn't one small letter of the source alphabet")
+  })
 
   if not (1 <= small.size <= max_letters) {
     fail row.invalid("{word} has to have 1 to {max_letters} letters")
   }
 
-  LeftSide { small, capitals }
+  LeftSide { small, capitals, marks }
 }
 
-// Whether it has the row's letters and its Latin, with their capitals by each alphabet's pairs.
+// Whether it has the row's letters, marks and Latin, with their capitals by each alphabet's pairs.
 pub spec fn Rule.is_read_from(self, row: Row, source: Source, alphabet: Alphabet) -> Bool {
   row.words is [cyrillic, latin]
     and @left.is_read_from(cyrillic.char_list(), source)
@@ -54,7 +61,7 @@ pub fn Rule.read(row: Row, source: Source, alphabet: Alphabet) -> Rule {
 
   left = LeftSide.read(cyrillic, row, source)
   if latin == dropped and cyrillic.char_count() > 1 {
-    fail row.invalid("{cyrillic} can't be dropped, since it isn't just one letter")
+    fail row.invalid("{cyrillic} can't be dropped, since it isn't one unmarked letter")
   }
 
   forms = alphabet.forms(if latin == dropped { "" } else { latin })
@@ -78,7 +85,7 @@ pub spec fn Rule.gives(self, spelling: Spelling) -> Bool {
   is_all_caps =
     capitals != small and spelling.letters == capitals and spelling.latin == @latin.all_caps
   are_alike = small.size == 1 and @latin.capitalized == @latin.all_caps
-  match spelling.form {
+  spelling.marks == @left.marks and match spelling.form {
     :only => is_small or (is_capitalized and are_alike)
     :capitalized => is_capitalized and not are_alike
     :all_caps => is_all_caps and not are_alike
@@ -91,14 +98,16 @@ pub fn Rule.spellings(self) -> List<Spelling> {
     if @gives(spelling) { result.has(spelling) }
   }
 
-  small = Spelling { letters: @left.small, latin: @latin.small }
+  marks = @left.marks
+  small = Spelling { letters: @left.small, latin: @latin.small, marks }
   capitalized = Spelling {
     letters: @left.capitals[..1] + @left.small[1..],
     latin: @latin.capitalized,
     form: :capitalized,
+    marks,
   }
 
-  all_caps = Spelling { letters: @left.capitals, latin: @latin.all_caps, form: :all_caps }
+  all_caps = Spelling { letters: @left.capitals, latin: @latin.all_caps, form: :all_caps, marks }
 
   if all_caps.letters == small.letters { return [small] }
   if capitalized.letters == small.letters { return [small, all_caps] }

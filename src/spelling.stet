@@ -12,7 +12,10 @@ pub type Form =
 
 pub type Letters = List<Char> where it.size > 0
 
-pub data Spelling { letters: Letters, latin: Text, form: Form = :only }
+// Whether a row has ^ before its letters, and $ after them.
+pub data Marks { starts_word: Bool = false, ends_word: Bool = false }
+
+pub data Spelling { letters: Letters, latin: Text, form: Form = :only, marks: Marks = Marks {} }
 
 pub fn Spelling.is_dropped(self) -> Bool { @latin.is_empty() }
 
@@ -20,6 +23,8 @@ pub fn Spelling.is_group(self) -> Bool { @letters.size > 1 }
 
 // Whether it may be used between characters of these cases.
 pub spec fn Spelling.allows(self, before: Case, after: Case) -> Bool {
+  if @marks.starts_word and before is not :gap { return false }
+  if @marks.ends_word and after is not :gap { return false }
   if @form is :only { return true }
 
   // Ия can't have a capital beside it, and ИЯ can't have a small letter.
@@ -33,6 +38,8 @@ pub spec fn Spelling.allows(self, before: Case, after: Case) -> Bool {
 pub fn Spelling.suits(self, before: Case, after: Case) -> Bool {
   claim result == @allows(before, after)
 
+  if @marks.starts_word and before is not :gap { return false }
+  if @marks.ends_word and after is not :gap { return false }
   match @form {
     :only => true
     :capitalized if @is_group() => before is not :capital and after is not :capital
@@ -52,10 +59,19 @@ fn is_among_capitals(before: Case, after: Case) -> Bool {
 
 // Whether it takes more than these letters to tell if it fits at the first of them.
 pub fn Spelling.looks_past(self, letters: [Char]) -> Bool {
-  (@letters.size > letters.size or @form is not :only) and @letters.starts_with(letters)
+  (@letters.size > letters.size or @form is not :only or @marks.ends_word)
+    and @letters.starts_with(letters)
 }
 
-pub spec fn Spelling.beats(self, other: Spelling) -> Bool { @letters.size > other.letters.size }
+// The one with most letters wins. Among equals, both marks come first, then ^, then $, then
+// neither.
+pub spec fn Spelling.beats(self, other: Spelling) -> Bool {
+  if @letters.size != other.letters.size { return @letters.size > other.letters.size }
+  if @marks.starts_word != other.marks.starts_word { return @marks.starts_word }
+  @marks.ends_word and not other.marks.ends_word
+}
 
 // Of the spellings that fit, the one with the lowest rank is used.
-pub fn Spelling.rank(self) -> Int { -@letters.size }
+pub fn Spelling.rank(self) -> (Int, Bool, Bool) {
+  (-@letters.size, not @marks.starts_word, not @marks.ends_word)
+}
