@@ -1,12 +1,12 @@
 #!/bin/sh
-# Runs the built program, $PROGRAM, on a register of 160,000 names, and on one name that has more
-# than 2^100,000 ways back.
+# Runs the built program, $PROGRAM, on a register of 160,000 names, and on names that have
+# 2^100,000 readings or more.
 set -eu
 samples=$(dirname "$0")/../samples
 
-# Prints how many names were converted, held and merged.
+# Prints how many names were converted, held and merged, by the given table or else that of 2021.
 totals() {
-  "$PROGRAM" --source "$samples/kazakh.txt" "$1" "$samples/2021.txt" > report
+  "$PROGRAM" --source "$samples/kazakh.txt" "$1" "${2:-$samples/2021.txt}" > report
   awk 'NR == 3 { print $(NF - 6), $(NF - 5), $(NF - 4) }' report
 }
 
@@ -23,3 +23,14 @@ test "$(totals many.csv)" = "130321 29679 46800"
 python3 -X utf8 -c 'print("name\n" + "ший" * 60000)' > long.csv
 test "$(totals long.csv)" = "1 0 0"
 grep -q '| and more$' report
+
+# With groups and marks, on the same register. я now has a row, so no name is held.
+{ cat "$samples/2021.txt"; printf '%s\n' 'я ya' 'ия iıa' '^е ye' 'ий$ y' 'йа ua' 'йайа f'; } > groups.txt
+test "$(totals many.csv groups.txt | cut -d ' ' -f 1,2)" = "160000 0"
+test "$(totals long.csv groups.txt)" = "1 0 0"
+grep -q '| and more$' report
+
+# Each i could be и or й, but йа has its own row, so just one of 2^100,000 readings is a way back.
+python3 -X utf8 -c 'print("name\nТ" + "иа" * 100000)' > one_way.csv
+test "$(totals one_way.csv groups.txt)" = "1 0 0"
+grep -q '  reversible$' report

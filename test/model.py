@@ -3,7 +3,8 @@
 
 Each run has a random source order and up to three random tables. The register has every name of up
 to four characters, so it has every source of a short spelling. It's shuffled, and also has repeated
-names, names with spaces and names with mistakes.
+names, names with spaces and names with mistakes. With --groups, tables have groups and marks,
+which slow the model down, so each register has a sample of the short names.
 """
 import bisect
 import functools
@@ -12,6 +13,7 @@ import os
 import random
 import re
 import subprocess
+import sys
 import unicodedata
 from collections import defaultdict, namedtuple
 from pathlib import Path
@@ -25,12 +27,14 @@ LOOKALIKES = {"ə": "ә", "z": None}
 MISTAKES = [*LOOKALIKES, "я", "/"]
 SPELLINGS = ["i", "ı", "s", "h", "sh", "si", "ıh"] * 2 + ["'", "'i"]
 SPELLINGS += ["", None]  # "" drops a letter, and None gives it no row.
+FORMS = {"small": str.lower, "capitalized": str.capitalize, "all caps": str.upper}
+REACH = 5  # A row looks at up to four letters, and the character after them.
 
 Place = namedtuple("Place", "id name")
 
 
 class Table:
-    def __init__(self, title, chance):
+    def __init__(self, title, chance, has_groups):
         self.title = title
         self.capitals = {"i": chance.choice("İİI"), "ı": "I", "s": "S", "h": "H", "'": "'"}
         if chance.random() < 0.8:
@@ -38,6 +42,13 @@ class Table:
         self.order = chance.sample(list(self.capitals), len(self.capitals))
         drawn = {letter: chance.choice(SPELLINGS) for letter in LETTERS}
         self.rows = {letter: latin for letter, latin in drawn.items() if latin is not None}
+        self.has_groups = has_groups
+        if has_groups:
+            for _ in range(chance.randint(1, 12)):
+                letters = "".join(chance.choices(LETTERS, k=chance.choice([1, 1, 2, 2, 2, 3, 4])))
+                left = chance.choice(["{}", "{}", "^{}", "{}$", "^{}$"]).format(letters)
+                self.rows.setdefault(left, chance.choice(["-", *filter(None, SPELLINGS)]))
+            self.rows = dict(chance.sample(list(self.rows.items()), len(self.rows)))
         self.spellings = {" ": " ", "-": "-", **self.rows}
 
     def lines(self):
@@ -45,21 +56,38 @@ class Table:
         rows = [f"{letter} {latin or '(dropped)'}" for letter, latin in self.rows.items()]
         return ["[letters]", *letters, "[spellings]", *rows]
 
-    def maps(self, character):
-        return character.lower() in self.spellings
+    @functools.cache
+    def spell(self, left, form):
+        small = self.spellings[left]
+        if form == "small":
+            return small
+        count = 0 if form == "all caps" else 1
+        return re.sub("[^' -]", lambda c: self.capitals[c[0]], small, count=count)
 
     @functools.cache
-    def spell(self, character, all_caps):
-        small = self.spellings[character.lower()]
-        if not character.isupper():
-            return small
-        return re.sub("[^']", lambda c: self.capitals[c[0]], small, count=0 if all_caps else 1)
+    def step(self, before, ahead):
+        """The next part of a name and its Latin, which is None if it's unmapped."""
+        fitting = [left for left in self.spellings if form_at(left, before, ahead)]
+        if not fitting:
+            return ahead[0], None
+        left = max(fitting, key=lambda left: (len(left.strip("^$")), "^" in left, "$" in left))
+        return ahead[: len(left.strip("^$"))], self.spell(left, form_at(left, before, ahead))
+
+    @functools.cache
+    def steps(self, name):
+        steps, before = [], " "
+        while name:
+            part, latin = self.step(before, name[:REACH])
+            steps.append((part, latin))
+            before, name = part[-1], name[len(part) :]
+        return steps
 
     def convert(self, name):
-        return "".join(
-            self.spell(character, after.isupper() or (before.isupper() and not after.islower()))
-            for before, character, after in zip(" " + name, name, name[1:] + " ")
-        )
+        parts = [latin for _, latin in self.steps(name)]
+        return None if None in parts else "".join(parts)
+
+    def loses_letter(self, name):
+        return any(latin == "" for _, latin in self.steps(name))
 
     def key(self, latin):
         places = {" ": -2, "-": -1}
@@ -69,24 +97,22 @@ class Table:
         return [places[c] for c in re.findall("sh|Sh|SH|." if "sh" in places else ".", latin)]
 
     @functools.cache
-    def ways_back(self, latin):
-        return {name for name in self.candidates(latin) if self.convert(name) == latin}
-
-    @functools.cache
-    def candidates(self, latin):
-        """Tries each capital in both of its forms, wherever it stands."""
+    def ways_back(self, latin, before=" "):
+        """Tries each row in all of its forms, in front of every way back for the rest."""
         if not latin:
             return {""}
         return {
-            character + rest
-            for character in filter(self.maps, " " + CHARACTERS)
-            for form in {self.spell(character, False), self.spell(character, True)}
-            if form and latin.startswith(form)
-            for rest in self.candidates(latin[len(form) :])
+            part + rest
+            for left in self.spellings
+            for form, typed in FORMS.items()
+            for part, written in [(typed(left.strip("^$")), self.spell(left, form))]
+            if written and latin.startswith(written)
+            for rest in self.ways_back(latin[len(written) :], part[-1])
+            if self.step(before, (part + rest)[:REACH]) == (part, written)
         }
 
     def verdict(self, name):
-        if any(self.spellings[character] == "" for character in name.lower()):
+        if self.loses_letter(name):
             return "loses a letter"
         if self.ways_back(self.convert(name)) != {name}:
             return "ambiguous"
@@ -95,7 +121,30 @@ class Table:
     def reasons_to_hold(self, name):
         if not name:
             return ["the name is blank"]
-        return [reason(c, name) for c in dict.fromkeys(name) if not self.maps(c)]
+        unmapped = [part for part, latin in self.steps(name) if latin is None]
+        return [reason(character, name) for character in dict.fromkeys(unmapped)]
+
+
+@functools.cache
+def form_at(left, before, ahead):
+    """The form in which a row fits at the start of `ahead`, if it does."""
+    letters = left.strip("^$")
+    typed = ahead[: len(letters)]
+    if typed.lower() != letters:
+        return None
+    before, after = (c if c in CHARACTERS else "-" for c in [before, f"{ahead}-"[len(letters)]])
+    if ("^" in left and before != "-") or ("$" in left and after != "-"):
+        return None
+    if typed == letters:
+        return "small"
+    if len(letters) == 1:
+        among_capitals = after.isupper() or (before.isupper() and not after.islower())
+        return "all caps" if among_capitals else "capitalized"
+    if typed == letters.capitalize() and not (before.isupper() or after.isupper()):
+        return "capitalized"
+    if typed == letters.upper() and not (before.islower() or after.islower()):
+        return "all caps"
+    return None
 
 
 def reason(character, name):
@@ -233,15 +282,17 @@ class Findings:
             latin = self.latin[place]
             if self.verdicts[place] == "reversible":
                 assert sources[latin] == {place.name}, place
-            elif len(latin) <= 3 and " " not in latin:
+            # With groups, a short spelling's other source may be too long to be in the register.
+            elif len(latin) <= 3 and " " not in latin and not self.table.has_groups:
                 assert sources[latin] != {place.name}, place
 
 
-def random_places(chance):
+def random_places(chance, has_groups):
     def names_from(characters):
         return ["".join(chance.choices(characters, k=5)).strip() for _ in range(100)]
 
-    names = SHORT_NAMES + chance.choices(SHORT_NAMES, k=100) + [""]
+    short = chance.sample(SHORT_NAMES, 200) if has_groups else SHORT_NAMES
+    names = short + chance.choices(SHORT_NAMES, k=100) + [""]
     names += names_from([" ", *CHARACTERS]) + names_from([" ", *CHARACTERS, *MISTAKES])
     chance.shuffle(names)
     ids = chance.sample(range(len(names)), len(names))
@@ -253,10 +304,10 @@ def write(path, lines, chance):
     Path(path).write_text("\n".join(typed), encoding="utf-8")
 
 
-def check(chance):
+def check(chance, has_groups):
     source = "".join(chance.sample(LETTERS, len(LETTERS)))
-    places = random_places(chance)
-    tables = [Table(f"table{number}", chance) for number in range(chance.randint(1, 3))]
+    places = random_places(chance, has_groups)
+    tables = [Table(f"table{n}", chance, has_groups) for n in range(chance.randint(1, 3))]
     max_ways = chance.choice([1, 2, 5, 50])
     print(source, max_ways, [table.lines() for table in tables])
 
@@ -285,4 +336,6 @@ def check(chance):
 
 
 for seed in range(40):
-    check(random.Random(seed))
+    check(random.Random(seed), has_groups="--groups" in sys.argv)
+    for cached in [Table.step, Table.steps, Table.ways_back]:
+        cached.cache_clear()
