@@ -51,9 +51,14 @@ fn index_of<K: Key + Copy>(keys: [K]) -> Map<K, List<Int>> {
   index
 }
 
-pub fn Table.case_of(self, character: Char) -> Case { @cases.get(character) else :gap }
+pub fn Table.case_of(self, character: Char) -> Case {
+  // The claims call this, so a change here would otherwise change them too.
+  claim @cases.get(character) == result or (result is :gap and not @cases.has(character))
 
-fn Table.last_case(self, spelling: Spelling) -> Case {
+  @cases.get(character) else :gap
+}
+
+pub fn Table.last_case(self, spelling: Spelling) -> Case {
   @case_of(spelling.letters[spelling.letters.size - 1])
 }
 
@@ -98,6 +103,9 @@ type Step = spelled(Int) | unmapped(Char)
 
 spec fn Table.steps_for(self, before: Case, rest: [Char]) -> [Step] {
   decreases rest.size
+  claim every step in result {
+    if step is :spelled(number) { 0 <= number < @spellings.size }
+  }
 
   first = rest.first() else return []
   number = @choice(before, rest)
@@ -170,6 +178,9 @@ pub fn Table.convert(self, name: [Char]) -> Text? {
 // The characters at which conversion finds no spelling that fits.
 pub fn Table.unmapped(self, name: [Char]) -> List<Char> {
   claim (result.size == 0) == @maps(name)
+  claim every character: Char {
+    result.has(character) == @steps_for(:gap, name).has(:unmapped(character))
+  }
 
   @steps(name).filter_map(step => if step is :unmapped(character) { character } else { none })
 }

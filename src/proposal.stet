@@ -27,6 +27,7 @@ pub proof fn converted_can_be_filed(proposal: Proposal, name: Str) {
 
   characters_rejoin(name)
   rest_can_be_filed(proposal, name.char_list(), :gap)
+  writes_characters(proposal.source, name.char_list())
 }
 
 spec fn keeps_sign(sign: Letter, spelling: Spelling) -> Bool {

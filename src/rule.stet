@@ -14,12 +14,13 @@ pub data Rule { left: LeftSide, latin: Forms }
 
 // A letter that has no capital stands for itself among the `capitals`.
 pub data LeftSide { small: Letters, capitals: Letters, marks: Marks }
+  where capitals.size == small.size
 
 spec fn LeftSide.is_read_from(self, word: [Char], source: Source) -> Bool {
   start: [Char] = if @marks.starts_word { ['^'] } else { [] }
   end: [Char] = if @marks.ends_word { ['$'] } else { [] }
   word == start + @small + end
-    and @capitals.size == @small.size <= 4
+    and @small.size <= 4
     and every at, small in @small { source.pairs(small, @capitals[at]) }
 }
 

@@ -13,7 +13,11 @@ pub type Limit = Int where 1 <= it <= 1 << 32
 
 // Whether it converts to this very Latin, with no letter dropped.
 pub spec fn Table.is_way_back(self, way: [Char], latin: [u8]) -> Bool {
-  @maps(way) and @latin_of(way) == latin and not @drops_after(:gap, way)
+  @is_way_after(:gap, way, latin)
+}
+
+spec fn Table.is_way_after(self, before: Case, way: [Char], latin: [u8]) -> Bool {
+  @maps_after(before, way) and @latin_after(before, way) == latin and not @drops_after(before, way)
 }
 
 // Every way back, once each, as `all_ways_are_exact` shows.
@@ -33,7 +37,7 @@ pub spec fn Table.verdict_on(self, name: [Char], latin: [u8]) -> Reversibility {
 pub fn Table.reversibility(self, name: [Char], latin: Str) -> Reversibility {
   claim result == @verdict_on(name, latin)
 
-  drops = @by_first_byte.has(none)
+  drops = @drops_letters()
   if drops
       and @steps(name).any(step => step is :spelled(number) and @spellings[number].is_dropped()) {
     return :loses_letter
@@ -43,13 +47,25 @@ pub fn Table.reversibility(self, name: [Char], latin: Str) -> Reversibility {
   if drops { :could_hide_letter } else { :reversible }
 }
 
+fn Table.drops_letters(self) -> Bool {
+  claim result == any spelling in @spellings { spelling.latin.size == 0 }
+
+  prove if @by_first_byte.get(none) is some(numbers) { @spellings[numbers[0]].latin.size == 0 }
+  prove every number, spelling in @spellings { @by_first_byte.has(spelling.latin.get(0)) } by {
+    is_guessed(self, number)
+  }
+
+  @by_first_byte.has(none)
+}
+
 // No other source spelling, in the register or out of it, converts to a reversible name's Latin.
 pub proof fn reversible_has_one_source(table: Table, name: [Char], other: [Char]) {
-  claim if table.convert(name) is some(latin) and table.reversibility(name, latin) is :reversible {
+  claim if table.convert(name) is some(latin)
+      and table.reversibility(name, latin) returns :reversible {
     if table.convert(other) == latin { other == name }
   }
 
-  if table.convert(name) is some(latin) and table.reversibility(name, latin) is :reversible {
+  if table.convert(name) is some(latin) and table.reversibility(name, latin) returns :reversible {
     if table.convert(other) == latin { verdict_has_one_source(table, name, other) }
   }
 }
@@ -64,8 +80,25 @@ pub proof fn verdict_has_one_source(table: Table, name: [Char], other: [Char]) {
   all_ways_are_exact(table, other, table.latin_of(name))
 }
 
+// If the table drops nothing, a name is only denied that verdict when it has another source.
+pub proof fn one_source_is_reversible(table: Table, name: [Char]) {
+  require table.maps(name), every spelling in table.spellings { spelling.latin.size > 0 }
+  claim table.verdict_on(name, table.latin_of(name)) is :reversible
+    or any other in table.all_ways(table.latin_of(name)) {
+      other != name and table.is_way_back(other, table.latin_of(name))
+    }
+
+  latin = table.latin_of(name)
+  all_ways_are_exact(table, name, latin)
+  if table.all_ways(latin).first_where(way => way != name) is some(other) {
+    all_ways_are_exact(table, other, latin)
+  }
+}
+
 pub proof fn all_ways_are_exact(table: Table, way: [Char], latin: [u8]) {
   claim table.all_ways(latin).count_of(way) == Int(table.is_way_back(way, latin))
+
+  endings_are_exact(table, :gap, [], latin, 0, way)
 }
 
 // All that matters about the guesses that have spelled the Latin up to `at`. The latest few are
@@ -87,20 +120,33 @@ pub fn Table.ways_back(self, latin: Str, limit: Limit) -> List<List<Char>> {
 
   // Exponentially many guesses can lead to one dead end, so each is only searched once.
   var dead_ends = Set<Position>()
-  while found.size < limit and path.pop() is some(visit) {
+  while found.size < limit {
+    invariant found.size <= limit and @is_on_course(latin, path, way, found)
+    invariant every dead_end in dead_ends { @endings_at(dead_end, latin, 0).size == 0 }
+
+    visit = path.pop() else break
+    proof resumes_visit(self, latin, path, visit, way, found)
     way.truncate(visit.way_size)
     guess = @guesses(latin.bytes[visit.position.at..]).get(visit.tried) else {
+      proof finishes_visit(self, latin, path, visit, way, found)
       if visit.position.at == latin.size { found.push(way) }
       if found.size == visit.found_size { dead_ends.add(visit.position) }
       continue
     }
 
     next = @advance(visit.position, guess, latin)
-    path.push(Visit { ..visit, tried: visit.tried + 1 })
+    spec paused = visit
+    resumed = Visit { ..visit, tried: visit.tried + 1 }
+    proof tries_guess(self, latin, path, paused, resumed, guess, way, found)
+    path.push(resumed)
     if next is some(position) and not dead_ends.has(position) {
       way.extend(@spellings[guess].letters)
       path.push(Visit { position, way_size: way.size, found_size: found.size })
     }
+  }
+
+  prove every listed in @all_ways(latin) { @is_way_back(listed, latin) } by {
+    all_ways_are_exact(self, listed, latin)
   }
 
   found
@@ -108,19 +154,30 @@ pub fn Table.ways_back(self, latin: Str, limit: Limit) -> List<List<Char>> {
 
 // The spellings that could have written the start of the text, going by its first byte.
 fn Table.guesses(self, text: [u8]) -> [Int] {
+  claim result == @guesses_for(text)
+
   first = text.first() else return []
   @by_first_byte.get(first) else return []
 }
 
 // Returns none if this guess, or an unconfirmed one, turns out to be wrong.
 fn Table.advance(self, from: Position, guess: Int, latin: [u8]) -> Position? {
+  proved require from.at <= latin.size and @guesses_for(latin[from.at..]).has(guess)
+  claim if result is some(next) { next.is_in(latin) }
+  claim @endings_after(from, guess, latin)
+    == if result is some(next) { @endings_at(next, latin, 0) } else { [] }
+
   written = @spellings[guess].latin
   if not latin[from.at..].starts_with(written) { return none }
   at = from.at + written.size
   var before = from.before, unconfirmed = from.unconfirmed + [guess]
   while unconfirmed.first() is some(oldest) {
+    invariant @endings(before, unconfirmed, latin[at..], 0) == @endings_after(from, guess, latin)
+
     letters = unconfirmed.flat_map(number => @spellings[number].letters[..])
     if at < latin.size and @is_undecided(letters) { break }
+    prove letters == @letters_of(unconfirmed)
+    proof oldest_is_decided(self, before, unconfirmed, latin[at..], 0)
     if @choose(before, letters) != oldest { return none }
     before = @last_case(@spellings[unconfirmed.remove(0)])
   }
@@ -130,6 +187,8 @@ fn Table.advance(self, from: Position, guess: Int, latin: [u8]) -> Position? {
 
 // Whether the choice at the first of these letters could depend on what follows the last.
 fn Table.is_undecided(self, letters: [Char]) -> Bool {
+  claim result or @decides(letters)
+
   numbers = @by_first_letter.get(letters[0]) else return false
   numbers.any(number => @spellings[number].looks_past(letters))
 }

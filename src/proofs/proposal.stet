@@ -24,6 +24,31 @@ proof fn joined_reads_back(characters: [Char]) {
 
 proof fn rest_can_be_filed(proposal: Proposal, rest: [Char], before: Case) {
   require proposal.table.maps_after(before, rest)
-  claim proposal.source.can_write(joined(rest))
+  decreases rest.size
+  claim every character in rest { proposal.source.can_write("{character}") }
   claim proposal.alphabet.can_write(proposal.table.latin_after(before, rest))
+
+  table = proposal.table
+  conversion.first_step(table, before, rest)
+  if table.choice(before, rest) is some(number) {
+    used = table.spellings[number]
+    (last, later) = (table.last_case(used), rest[used.letters.size..])
+    rest_can_be_filed(proposal, later, last)
+    prove rest == used.letters + later
+
+    // The Latin grows by one of the table's spellings, which its alphabet can write.
+    alphabet.writes_joined(proposal.alphabet, used.latin, table.latin_after(last, later))
+  }
+}
+
+proof fn writes_characters(source: Alphabet, name: [Char]) {
+  require every character in name { source.can_write("{character}") }
+  decreases name.size
+  claim source.can_write(joined(name))
+
+  if name.last() is some(last) {
+    earlier = name[..name.size - 1]
+    writes_characters(source, earlier)
+    alphabet.writes_joined(source, joined(earlier), "{last}")
+  }
 }
