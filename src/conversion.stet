@@ -165,9 +165,7 @@ pub fn Table.convert(self, name: [Char]) -> Text? {
 
   var latin = ""
   steps = @steps(name)
-  for at, step in steps {
-    invariant latin == steps[..at].flat_map(done => @latin_for(done))
-
+  for step in steps {
     :spelled(number) = step else return none
     latin.add(@spellings[number].latin)
   }

@@ -50,11 +50,6 @@ pub fn Table.reversibility(self, name: [Char], latin: Str) -> Reversibility {
 fn Table.drops_letters(self) -> Bool {
   claim result == any spelling in @spellings { spelling.latin.size == 0 }
 
-  prove if @by_first_byte.get(none) is some(numbers) { @spellings[numbers[0]].latin.size == 0 }
-  prove every number, spelling in @spellings { @by_first_byte.has(spelling.latin.get(0)) } by {
-    is_guessed(self, number)
-  }
-
   @by_first_byte.has(none)
 }
 

@@ -1,21 +1,6 @@
 // Shows that the search for ways back finds just the names that convert to a Latin text.
 part of conversion
 
-pub proof fn first_step(table: Table, before: Case, rest: [Char]) {
-  claim if table.choice(before, rest) is some(number) {
-    used = table.spellings[number]
-    (last, later) = (table.last_case(used), rest[used.letters.size..])
-    table.maps_after(before, rest) == table.maps_after(last, later)
-      and table.latin_after(before, rest) == used.latin.bytes + table.latin_after(last, later)
-      and table.drops_after(before, rest)
-        == (used.latin.size == 0 or table.drops_after(last, later))
-  } else if rest.size > 0 {
-    not table.maps_after(before, rest)
-  } else {
-    table.is_way_after(before, rest, [])
-  }
-}
-
 spec fn Table.letters_for(self, number: Int) -> [Char] {
   spelling = @spellings.get(number) else return []
   spelling.letters
@@ -52,12 +37,6 @@ spec fn Table.guesses_for(self, text: [u8]) -> [Int] {
   numbers
 }
 
-proof fn is_guessed(table: Table, number: Int) {
-  require 0 <= number < table.spellings.size
-  claim table.by_first_byte.get(table.spellings[number].latin.get(0)) is some(found)
-    and found.has(number)
-}
-
 spec fn prefixed(start: [Char], endings: [[Char]]) -> [[Char]] {
   endings.map(ending => start + ending)
 }
@@ -89,7 +68,6 @@ proof fn confirms_one_more(table: Table, before: Case, guessed: [Int], guess: In
     == table.letters_of(guessed) + (table.letters_for(guess) + rest)
 
   if guessed.first() is some(first) and table.spellings.get(first) is some(spelling) {
-    prove (guessed + [guess])[1..] == guessed[1..] + [guess]
     confirms_one_more(table, table.last_case(spelling), guessed[1..], guess, rest)
   }
 }
@@ -102,8 +80,6 @@ proof fn count_prefixed(start: [Char], endings: [[Char]], way: [Char]) {
   if endings.last() is some(last) {
     earlier = endings[..endings.size - 1]
     count_prefixed(start, earlier, way)
-    prove prefixed(start, endings) == prefixed(start, earlier) + [start + last]
-    prove (start + last == way) == (start.is_prefix_of(way) and last == way[start.size..])
   }
 }
 
@@ -122,9 +98,6 @@ proof fn way_starts_with_guess(table: Table, before: Case, way: [Char], text: [u
     } else {
       way.size == 0 and text.size == 0
     }
-
-  first_step(table, before, way)
-  if table.choice(before, way) is some(number) { is_guessed(table, number) }
 }
 
 proof fn endings_are_exact(
@@ -154,7 +127,6 @@ proof fn endings_are_exact(
       count_prefixed(used.letters, table.endings(before, guessed + [guess], unread, 0), way)
       if used.letters.is_prefix_of(way) {
         rest = way[used.letters.size..]
-        prove table.letters_for(guess) + rest == way
         confirms_one_more(table, before, guessed, guess, rest)
         endings_are_exact(table, before, guessed + [guess], unread, 0, rest)
       }
@@ -176,10 +148,6 @@ proof fn choice_is_final(table: Table, before: Case, letters: [Char], more: [Cha
   require table.decides(letters)
   claim table.decides(letters + more)
   claim table.choice(before, letters + more) == table.choice(before, letters)
-
-  prove every spelling in table.spellings {
-    table.fits(spelling, before, letters + more) == table.fits(spelling, before, letters)
-  }
 }
 
 // Once its letters decide it, the oldest guess can be checked and forgotten.
@@ -198,7 +166,6 @@ proof fn oldest_is_decided(table: Table, before: Case, guessed: [Int], text: [u8
     oldest_is_decided(table, before, guessed, text, tried + 1)
     if text.starts_with(used.latin) {
       prove table.letters_of(guessed + [guess]) == table.letters_of(guessed) + used.letters
-      prove (guessed + [guess])[1..] == guessed[1..] + [guess]
       choice_is_final(table, before, table.letters_of(guessed), used.letters)
       oldest_is_decided(table, before, guessed + [guess], text[used.latin.size..], 0)
     }
@@ -293,7 +260,6 @@ proof fn tries_guess(
 
   (letters, onward) = (table.letters_for(guess), table.endings_after(visit.position, guess, latin))
   others = table.endings_at(visit.position, latin, resumed.tried)
-  prove table.endings_at(visit.position, latin, visit.tried) == prefixed(letters, onward) + others
   prove found + prefixed(way, prefixed(letters, onward) + others)
     == found + prefixed(way + letters, onward) + prefixed(way, others)
 }

@@ -29,12 +29,10 @@ proof fn rest_can_be_filed(proposal: Proposal, rest: [Char], before: Case) {
   claim proposal.alphabet.can_write(proposal.table.latin_after(before, rest))
 
   table = proposal.table
-  conversion.first_step(table, before, rest)
   if table.choice(before, rest) is some(number) {
     used = table.spellings[number]
     (last, later) = (table.last_case(used), rest[used.letters.size..])
     rest_can_be_filed(proposal, later, last)
-    prove rest == used.letters + later
 
     // The Latin grows by one of the table's spellings, which its alphabet can write.
     alphabet.writes_joined(proposal.alphabet, used.latin, table.latin_after(last, later))
