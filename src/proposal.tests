@@ -168,3 +168,8 @@ test "a sign in the Latin only ends a word if its source was a sign" {
   text = with_rows("л l, е e, ^е a, ь -")
   expect ways_back(text, "l-a") == "л-е" and ways_back(text, "l-e") == "лье | лЬе"
 }
+
+test "2^3000 guesses that a mark only rules out at the end don't hold up the search" {
+  text = with_rows("б b, в ba, г aa, д aa, ^а a")
+  expect ways_back(text, "Ba" + "aa".repeat(3000)).starts_with("В{"г".repeat(3000)} | ")
+}

@@ -115,6 +115,7 @@ pub fn Table.ways_back(self, latin: Str, limit: Limit) -> List<List<Char>> {
 
   // Exponentially many guesses can lead to one dead end, so each is only searched once.
   var dead_ends = Set<Position>()
+  can_finish = @splittable_suffixes(latin)
   while found.size < limit {
     invariant found.size <= limit and @is_on_course(latin, path, way, found)
     invariant every dead_end in dead_ends { @endings_at(dead_end, latin, 0).size == 0 }
@@ -134,7 +135,15 @@ pub fn Table.ways_back(self, latin: Str, limit: Limit) -> List<List<Char>> {
     resumed = Visit { ..visit, tried: visit.tried + 1 }
     proof tries_guess(self, latin, path, paused, resumed, guess, way, found)
     path.push(resumed)
-    if next is some(position) and not dead_ends.has(position) {
+    position = next else continue
+    proof no_split_no_endings(
+      self,
+      position.before,
+      position.unconfirmed,
+      latin.bytes[position.at..],
+      0,
+    )
+    if can_finish[position.at] and not dead_ends.has(position) {
       way.extend(@spellings[guess].letters)
       path.push(Visit { position, way_size: way.size, found_size: found.size })
     }
@@ -153,6 +162,25 @@ fn Table.guesses(self, text: [u8]) -> [Int] {
 
   first = text.first() else return []
   @by_first_byte.get(first) else return []
+}
+
+// For each position, whether the rest is a row of spellings at all, whatever their neighbors.
+// Groups can make many dead ends at one position, and this rules them out together.
+fn Table.splittable_suffixes(self, latin: [u8]) -> List<Bool> {
+  claim result.size == latin.size + 1
+  claim every at, is_splittable in result { is_splittable == @can_split(latin[at..]) }
+
+  var splittable = List.filled(latin.size + 1, true)
+  for at in reverse 0..latin.size {
+    invariant every done in at..=latin.size { splittable[done] == @can_split(latin[done..]) }
+
+    splittable[at] = @guesses(latin[at..]).any(guess => {
+      written = @spellings[guess].latin
+      latin[at..].starts_with(written) and splittable[at + written.size]
+    })
+  }
+
+  splittable
 }
 
 // Returns none if this guess, or an unconfirmed one, turns out to be wrong.

@@ -34,3 +34,14 @@ grep -q '| and more$' report
 python3 -X utf8 -c 'print("name\nТ" + "иа" * 100000)' > one_way.csv
 test "$(totals one_way.csv groups.txt)" = "1 0 0"
 grep -q '  reversible$' report
+
+# Ba is В. Reading its B as Б leads to 20^100,000 guesses, which all leave one a over at the end.
+python3 -X utf8 - > dead_ends.txt <<'END'
+letters = "әгғдежзийкқлмнңоөпрс"
+print("[letters]\nA a\nB b\n[spellings]\nб b\nв ba")
+for letter in letters:
+    print(f"{letter} aa\n{letter * 3}т bbb")
+END
+python3 -X utf8 -c 'print("name\nВ" + "г" * 100000)' > dead_ends.csv
+test "$(totals dead_ends.csv dead_ends.txt)" = "1 0 0"
+grep -q '| and more$' report

@@ -134,6 +134,29 @@ proof fn endings_are_exact(
   }
 }
 
+spec fn Table.can_split(self, text: [u8]) -> Bool {
+  decreases text.size
+
+  text.size == 0 or any guess in @guesses_for(text) {
+    written = @spellings[guess].latin
+    text.starts_with(written) and @can_split(text[written.size..])
+  }
+}
+
+proof fn no_split_no_endings(table: Table, before: Case, guessed: [Int], text: [u8], tried: Int) {
+  decreases (text.size, table.guesses_for(text).size - tried)
+  claim table.can_split(text) or table.endings(before, guessed, text, tried).size == 0
+
+  if table.guesses_for(text).get(tried) is some(guess) {
+    written = table.spellings[guess].latin
+    no_split_no_endings(table, before, guessed, text, tried + 1)
+    if text.starts_with(written) {
+      no_split_no_endings(table, before, guessed + [guess], text[written.size..], 0)
+    }
+  }
+}
+
+// Whether nothing that follows these letters can affect the choice at the first of them.
 spec fn Table.decides(self, letters: [Char]) -> Bool {
   every spelling in @spellings {
     if letters.is_prefix_of(spelling.letters) {
