@@ -36,6 +36,8 @@ pub spec fn Table.verdict_on(self, name: [Char], latin: [u8]) -> Reversibility {
 // `latin` is what the name converts to.
 pub fn Table.reversibility(self, name: [Char], latin: Str) -> Reversibility {
   claim result == @verdict_on(name, latin)
+  claim (result is :reversible)
+    == (@all_ways(latin).size == 1 and every spelling in @spellings { spelling.latin.size > 0 })
 
   drops = @drops_letters()
   if drops
@@ -105,6 +107,7 @@ data Visit { position: Position, way_size: Size, found_size: Size, tried: Size =
 
 // Lists source spellings of the Latin, apart from those that lose a letter.
 pub fn Table.ways_back(self, latin: Str, limit: Limit) -> List<List<Char>> {
+  claim terminates
   claim result == @all_ways(latin).first_items(limit)
 
   // Whoever converts a way back gets this very Latin.
@@ -117,6 +120,7 @@ pub fn Table.ways_back(self, latin: Str, limit: Limit) -> List<List<Char>> {
   var dead_ends = Set<Position>()
   can_finish = @splittable_suffixes(latin)
   while found.size < limit {
+    decreases path.sum(waiting => @work_left(latin, waiting.position.at, waiting.tried))
     invariant found.size <= limit and @is_on_course(latin, path, way, found)
     invariant every dead_end in dead_ends { @endings_at(dead_end, latin, 0).size == 0 }
 
@@ -186,7 +190,11 @@ fn Table.splittable_suffixes(self, latin: [u8]) -> List<Bool> {
 // Returns none if this guess, or an unconfirmed one, turns out to be wrong.
 fn Table.advance(self, from: Position, guess: Int, latin: [u8]) -> Position? {
   proved require from.at <= latin.size and @guesses_for(latin[from.at..]).has(guess)
-  claim if result is some(next) { next.is_in(latin) }
+  claim terminates
+  claim if result is some(next) {
+    next.is_in(latin) and next.at == from.at + @spellings[guess].latin.size
+  }
+
   claim @endings_after(from, guess, latin)
     == if result is some(next) { @endings_at(next, latin, 0) } else { [] }
 
@@ -195,6 +203,7 @@ fn Table.advance(self, from: Position, guess: Int, latin: [u8]) -> Position? {
   at = from.at + written.size
   var before = from.before, unconfirmed = from.unconfirmed + [guess]
   while unconfirmed.first() is some(oldest) {
+    decreases unconfirmed.size
     invariant @endings(before, unconfirmed, latin[at..], 0) == @endings_after(from, guess, latin)
 
     letters = unconfirmed.flat_map(number => @spellings[number].letters[..])

@@ -286,3 +286,14 @@ proof fn tries_guess(
   prove found + prefixed(way, prefixed(letters, onward) + others)
     == found + prefixed(way + letters, onward) + prefixed(way, others)
 }
+
+// A limit on the iterations that it takes to finish a visit, which only shows that the search ends.
+spec fn Table.work_left(self, latin: [u8], at: Int, tried: Int) -> Int {
+  decreases (latin.size - at, @guesses_for(latin.last_items(max(latin.size - at, 0))).size - tried)
+  claim result > 0
+
+  if not (0 <= at < latin.size) { return 1 }
+  guess = @guesses_for(latin[at..]).get(tried) else return 1
+  next = min(at + @spellings[guess].latin.size, latin.size)
+  1 + @work_left(latin, at, tried + 1) + @work_left(latin, next, 0)
+}
