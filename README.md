@@ -25,7 +25,7 @@ For each table there follow its index, its collisions, its spellings with more t
 | Verdict | Meaning |
 |-|-|
 | reversible | No other Cyrillic spelling gives this Latin. |
-| loses a letter | The table drops one of the name's letters. |
+| loses a letter | A (dropped) row was used for one of the name's letters. |
 | ambiguous | The Latin letters can be read back in several ways. |
 | could hide a letter | They have one reading, but a letter that the table drops could have stood anywhere. |
 
@@ -45,20 +45,32 @@ All are UTF-8. **The register** is CSV, with a column called `name`, and perhaps
     Ш ш
     І і
     Ь ь
+    Я я
 
-**A table** lists its Latin letters in the same way, and then spells each small Cyrillic letter. Capitals follow from the pairs. A letter with no row is unmapped.
+**A table** lists its Latin letters in the same way, and then spells the small Cyrillic letters, alone or in groups of up to four. Capitals follow from the pairs.
 
     # A line that starts like this one is a comment.
     [letters]
+    A a
     I ı
     İ i
     Sh sh SH
+    Y y
 
     [spellings]
     и i
     ш sh
     і ı
     ь (dropped)
+    ия ia
+    ^я ya
+    ші$ shy
+
+A row with `^` only fits at the start of a word, and one with `$` only at the end. It may have both. A word is a run of source letters, so a space or a sign ends it. Only one unmarked letter can be dropped.
+
+A name is converted from left to right. Of the rows that fit at the next letter, the one with most letters is used. Among equals, both marks come first, then `^`, then `$`, then neither. The rows' order doesn't matter. If no row fits, the letter is unmapped, and the name is held.
+
+A group fits when it's small (ия gives ia), when only its first letter is a capital and no capital is beside it (Ия gives İa), or when it's all capitals and no small letter is beside it (ИЯ gives İA).
 
 A letter with no capital stands alone on its line. A digraph only needs its all-caps form, such as `SH`, if the other pairs don't give it, and the table is then refused without it.
 
@@ -66,12 +78,13 @@ A letter with no capital stands alone on its line. A digraph only needs its all-
 
 The proofs start from the register's names and from the rows of words in the other files, if those are accepted. They end at the cells of the report's rows. They assume that Stet's library, such as its sort, does what it says.
 
-- **Reversible.** If a row of the index says "reversible", no other source spelling converts to that row's Latin, whether or not it's in the register. Every other converted name has one row under "More than one way back".
-- **Ways back.** Each way back that's found converts to exactly the Latin that it was found for, capitals included.
+- **Reversible.** If a row of the index says "reversible", no other source spelling converts to that row's Latin, whether or not it's in the register. Where the table drops nothing, every name with just one source spelling is called reversible. Every other converted name has one row under "More than one way back".
+- **Ways back.** Each way back that's found converts to exactly the Latin that it was found for, capitals included. The search finds every such spelling that uses no (dropped) row, once each, until it has as many as it was asked for. It can't run forever.
 - **Collisions.** Distinct names with the same Latin, apart from spaces around it, are in consecutive rows under one label, with every place that has that Latin. No group or place is listed twice, and nothing else is listed. Just those places are marked "merges".
-- **Held names.** A name is held exactly when it's blank or has an unmapped character, and is then listed once under "Held for review". Every other row of the register is in the index once, with its own id and Latin.
-- **The table.** Each alphabet has its file's letters and pairs, in the file's order. The table maps the signs, and both forms of each letter that has a row, and nothing else.
-- **Capitals.** A small letter is spelled as its row says, and its capital by the supplied pairs. Ш is SH if a capital follows it, or if one comes before it and no small letter follows. Otherwise it's Sh.
+- **Held names.** A name is held exactly when it's blank or conversion reaches a character where no row fits, and is then listed once under "Held for review". Every other row of the register is in the index once, with its own id and Latin.
+- **The table.** Each alphabet has its file's letters and pairs, in the file's order. The table keeps the signs, and has each row's small, capitalized and all-caps forms, with the row's marks, and nothing else.
+- **Which row.** Wherever a row fits, one is used, and no row that fits has more letters, or as many and marks that come first. That holds for any order of the rows.
+- **Capitals.** A small letter is spelled as its row says, and its capital by the supplied pairs. Ш is SH if a capital follows it, or if one comes before it and no small letter follows. Otherwise it's Sh. A group only fits in its three forms, beside the neighbors that each allows.
 - **Order.** The old index follows the source alphabet, and the new one the table's. A name is filed by its own letters, apart from spaces around it, taking the longest that fits. Names that tie keep their order from the register in the old index, and from the old index in the new one. *No.* and *Was* are a name's positions in the two.
 - **Filing.** Every converted name can be filed in both indexes, so making its sort keys can't stop the report.
 - **Refiling.** The names that aren't marked "refile" are still in their old order, and no fewer marks would do.
@@ -79,13 +92,13 @@ The proofs start from the register's names and from the rows of words in the oth
 
 ## What's only tested
 
-- Splitting the files into names and words, accepting good files, and refusing bad ones. That includes refusing a letter that's listed or spelled twice, a missing or mistaken all-caps form, and a Latin letter in the source alphabet, which is why a lookalike is always held.
+- Splitting the files into names and words, accepting good files, and refusing bad ones. That includes refusing a letter that's listed twice, a left side that's repeated or malformed, a dropped group or marked letter, a missing or mistaken all-caps form, and a Latin letter in the source alphabet, which is why a lookalike is always held.
 - The Python code, and that it makes no difference how an accent was typed.
-- That a name with only one source spelling is called reversible.
-- Putting the ways back under "Also reads as", with none repeated or wrongly left out.
+- Putting the ways back under "Also reads as", with none repeated or wrongly left out, and in an order that doesn't depend on the rows'.
+- That the search for ways back is quick, and trips no guard.
 - The reasons for holding a name, the words of the other three verdicts and of a collision's label, and the note on dropped letters.
 - Passing each file to the proved code, laying out the cells under their headings, and printing them.
 
-test/model.py compares every cell that the built program prints with a brute-force model, on up to three random tables at a time. test/large.sh runs it on 160,000 names.
+test/model.py compares every cell that the built program prints with a brute-force model, on up to three random tables at a time, and test/model_with_groups.sh does so with groups and marks. test/large.sh runs the program on 160,000 names, and on names of 100,000 letters or more.
 
 None of the rules in NOTES.md relies on a check at run time. Stet's usual guards on indexes and arithmetic remain where they aren't proved.
