@@ -176,6 +176,7 @@ fn Table.splittable_suffixes(self, latin: [u8]) -> List<Bool> {
 
   var splittable = List.filled(latin.size + 1, true)
   for at in reverse 0..latin.size {
+    // Each position only depends on later ones, which are done.
     invariant every done in at..=latin.size { splittable[done] == @can_split(latin[done..]) }
 
     splittable[at] = @guesses(latin[at..]).any(guess => {
