@@ -1,18 +1,19 @@
 # Notes
 
 ## Open questions
-- **How does a group take capitals if one of its source letters has none?** Taken as that letter standing unchanged in every form. If ь is listed alone, `ль lj` gives ALJFA for АЛьФА. Where Ль fits both as capitalized and as all capitals, it's Lj, as an initial is Sh. Beside a group, such a letter is part of the word, but is neither small nor a capital. The alternative is that such a group has no all-caps form.
+- **What does a region's report show of a collision that crosses its border?** Narrowing that list to the region's places would part names that become identical, against rule 2. So a collision that has any of the region's places is listed whole, and one that has none is left out. The other regions' places aren't marked as such, and are in no other list or count. The alternatives are to mark them, or to leave out those whose name the region has too.
 
 ## Rules that must always hold
 1. A name is called reversible only when exactly one source spelling produces it. Where the table drops nothing, every such name is.
-2. Distinct names that become identical are always reported together.
+2. Distinct names that become identical are always reported together. A region's report lists each collision of its places whole, wherever the others are.
 3. An unmapped letter, which is one that conversion reaches where no row fits, holds the name for review. So does a Latin lookalike.
 4. Capitalization follows the supplied pairs, including for dotted and dotless letters.
 5. An index follows the supplied letter order.
-6. No name goes missing: under each table, it's either in the index or held for review, and only once.
-7. How an accent was typed, as one character or as two, makes no difference.
+6. No name goes missing: under each table, it's either in the index or held for review, and only once. In a region's report, that holds for every place of the region.
+7. How an accent was typed, as one character or as two, makes no difference, in a name or in a region.
 8. Of the rows that fit at the next letter, the one with most letters is used. Among equals, both marks come first, then ^, then $, then neither. The rows' order makes no difference.
 9. Every listed way back converts to that very Latin.
+10. A place's row in a region's index says just what it says in the whole report.
 
 ## Other rules
 - A source spelling is any string of the source alphabet, in the register or not. So under a table that drops a letter, no name is reversible. The report counts apart the names for which that is the only doubt.
@@ -24,6 +25,7 @@
 - A word is a run of source letters, including those that are dropped or unmapped. Any other character ends it, even a lookalike, and is neither small nor a capital.
 - Under a row for one letter, marked or not, a capital is all capitals (SH) if a capital follows it, or if one comes before it and no small letter follows. Otherwise it's Sh, even as an initial in Ш. УӘЛИХАНОВ.
 - A group fits when it's small, when only its first letter is a capital and no capital is beside it, or when it's all capitals and no small letter is beside it.
+- A source letter that has no capital stands unchanged in every form of a group. If ь is listed alone, `ль lj` gives ALJFA for АЛьФА. Where Ль fits both as capitalized and as all capitals, it's Lj, as an initial is Sh. Beside a group, such a letter is part of the word, but is neither small nor a capital.
 - Conversion goes on after an unmapped character, and a held name only gets reasons for those that were left unmapped.
 - A name only "loses a letter" if a (dropped) row was used for it.
 - The way back follows the same rules. If Ш is Sh, then SHU can be ШУ, but SH alone can't be Ш.
@@ -39,7 +41,8 @@
 - Where several sets of names to refile are equally small, as when two neighbors swap, one of them is marked.
 - A Latin word that stands apart, as in Алматы II, is held as unmapped, and isn't called a lookalike.
 - Spaces around a name are ignored, and so are those around its Latin when it's filed. A place with no id is known by its line. An empty line is skipped, even in a register of one column.
-- The register's header decides its separator: a comma, a semicolon, a tab or a bar, whichever finds the columns name and id. With only one column, it's a comma.
+- The register's header decides its separator: a comma, a semicolon, a tab or a bar, whichever finds the columns name and id. With only one column, it's a comma. `--region` has no say in that.
+- A blank `--region` is refused, since no place is in it. A region is printed with its accents joined and any control characters replaced, as a name is.
 - An alphabet is refused if it has a capital or a small letter of another script, such as a Latin i in the source alphabet, or a Greek ο in a Latin one.
 - An all-caps form is refused if it adds a sign or a small letter to its capital, as the remark in `Ş ş (sh)` would.
 - A table is refused if a left side repeats an earlier one, marks included, or isn't one to four small source letters with perhaps ^ before them and $ after, or if it drops a group or a marked letter.
