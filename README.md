@@ -79,7 +79,7 @@ A letter with no capital stands alone on its line. A digraph only needs its all-
 The proofs start from the register's names and from the rows of words in the other files, if those are accepted. They end at the cells of the report's rows. They assume that Stet's library, such as its sort, does what it says.
 
 - **Reversible.** If a row of the index says "reversible", no other source spelling converts to that row's Latin, whether or not it's in the register. Where the table drops nothing, every name with just one source spelling is called reversible. Every other converted name has one row under "More than one way back".
-- **Ways back.** Each way back that's found converts to exactly the Latin that it was found for, capitals included. The search finds every such spelling that uses no (dropped) row, once each, until it has as many as it was asked for. It can't run forever.
+- **Ways back.** Each way back that's found converts to exactly the Latin that it was found for, capitals included. The search finds every such spelling that uses no (dropped) row, once each, until it has as many as it was asked for. It can't run forever, and neither it nor listing what it finds can panic.
 - **Collisions.** Distinct names with the same Latin, apart from spaces around it, are in consecutive rows under one label, with every place that has that Latin. No group or place is listed twice, and nothing else is listed. Just those places are marked "merges".
 - **Held names.** A name is held exactly when it's blank or conversion reaches a character where no row fits, and is then listed once under "Held for review". Every other row of the register is in the index once, with its own id and Latin.
 - **The table.** Each alphabet has its file's letters and pairs, in the file's order. The table keeps the signs, and has each row's small, capitalized and all-caps forms, with the row's marks, and nothing else.
@@ -95,7 +95,7 @@ The proofs start from the register's names and from the rows of words in the oth
 - Splitting the files into names and words, accepting good files, and refusing bad ones. That includes refusing a letter that's listed twice, a left side that's repeated or malformed, a dropped group or marked letter, a missing or mistaken all-caps form, and a Latin letter in the source alphabet, which is why a lookalike is always held.
 - The Python code, and that it makes no difference how an accent was typed.
 - Putting the ways back under "Also reads as", with none repeated or wrongly left out, and in an order that doesn't depend on the rows'.
-- That the search for ways back is quick, and trips no guard.
+- That the search for ways back is quick.
 - The reasons for holding a name, the words of the other three verdicts and of a collision's label, and the note on dropped letters.
 - Passing each file to the proved code, laying out the cells under their headings, and printing them.
 

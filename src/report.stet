@@ -249,6 +249,8 @@ spec fn Report.cells_if_doubted(self, was: Int) -> [[Text]] {
 }
 
 fn Report.ways_back_rows(self, max_ways: WayCount) -> List<List<Text>> {
+  claim never panics
+
   // There's one row for each name that isn't reversible, in the index's order.
   claim result.map(row => row.first_items(3))
     == @impact.index.flat_map(was => @cells_if_doubted(was))

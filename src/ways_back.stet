@@ -107,6 +107,7 @@ data Visit { position: Position, way_size: Size, found_size: Size, tried: Size =
 
 // Lists source spellings of the Latin, apart from those that lose a letter.
 pub fn Table.ways_back(self, latin: Str, limit: Limit) -> List<List<Char>> {
+  claim never panics
   claim terminates
   claim result == @all_ways(latin).first_items(limit)
 
@@ -122,6 +123,7 @@ pub fn Table.ways_back(self, latin: Str, limit: Limit) -> List<List<Char>> {
   while found.size < limit {
     decreases path.sum(waiting => @work_left(latin, waiting.position.at, waiting.tried))
     invariant found.size <= limit and @is_on_course(latin, path, way, found)
+    invariant every waiting in path { @are_spellings(waiting.position.unconfirmed) }
     invariant every dead_end in dead_ends { @endings_at(dead_end, latin, 0).size == 0 }
 
     visit = path.pop() else break
@@ -191,9 +193,13 @@ fn Table.splittable_suffixes(self, latin: [u8]) -> List<Bool> {
 // Returns none if this guess, or an unconfirmed one, turns out to be wrong.
 fn Table.advance(self, from: Position, guess: Int, latin: [u8]) -> Position? {
   proved require from.at <= latin.size and @guesses_for(latin[from.at..]).has(guess)
+  proved require @are_spellings(from.unconfirmed)
+  claim never panics
   claim terminates
   claim if result is some(next) {
-    next.is_in(latin) and next.at == from.at + @spellings[guess].latin.size
+    next.is_in(latin)
+      and next.at == from.at + @spellings[guess].latin.size
+      and @are_spellings(next.unconfirmed)
   }
 
   claim @endings_after(from, guess, latin)
@@ -205,6 +211,7 @@ fn Table.advance(self, from: Position, guess: Int, latin: [u8]) -> Position? {
   var before = from.before, unconfirmed = from.unconfirmed + [guess]
   while unconfirmed.first() is some(oldest) {
     decreases unconfirmed.size
+    invariant @are_spellings(unconfirmed)
     invariant @endings(before, unconfirmed, latin[at..], 0) == @endings_after(from, guess, latin)
 
     letters = unconfirmed.flat_map(number => @spellings[number].letters[..])
@@ -220,6 +227,8 @@ fn Table.advance(self, from: Position, guess: Int, latin: [u8]) -> Position? {
 
 // Whether the choice at the first of these letters could depend on what follows the last.
 fn Table.is_undecided(self, letters: [Char]) -> Bool {
+  proved require letters.size > 0
+  claim never panics
   claim result or @decides(letters)
 
   numbers = @by_first_letter.get(letters[0]) else return false

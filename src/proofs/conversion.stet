@@ -1,6 +1,10 @@
 // Shows that the search for ways back finds just the names that convert to a Latin text.
 part of conversion
 
+spec fn Table.are_spellings(self, numbers: [Int]) -> Bool {
+  every number in numbers { 0 <= number < @spellings.size }
+}
+
 spec fn Table.letters_for(self, number: Int) -> [Char] {
   spelling = @spellings.get(number) else return []
   spelling.letters
