@@ -4,11 +4,15 @@ import unicode
 import ./characters { UnicodeData }
 import ./sections { Invalid }
 
-pub data Place { id: Text, name: Text } where id.size > 0
+// It has no region if its cell is blank, or wasn't read.
+pub data Place { id: Text, name: Text, region: Text? = none } where id.size > 0
 
-// Normalizes each name's accents. A place that has no id is known by its line.
-pub fn read(text: Str) -> List<Place> {
-  read_rows(text) catch csv.ParseError(e) {
+// Neither the spaces around a name or a region count, nor how its accents were typed.
+pub fn normalize(typed: Str) -> Text { UnicodeData.normalize(unicode.trim(typed)) }
+
+// A place that has no id is known by its line. Region columns are ignored unless they're needed.
+pub fn read(text: Str, needs_regions: Bool = false) -> List<Place> {
+  read_rows(text, needs_regions) catch csv.ParseError(e) {
     fail Invalid { line: e.line, message: "{e.kind.message()}" }
   }
 }
@@ -31,7 +35,13 @@ fn separator_of(text: Str) -> csv.Separator {
   best else panic("there are separators")
 }
 
-fn read_rows(text: Str) -> List<Place> {
+fn find_region_column(columns: [Text]) -> Int {
+  found = columns.find("region")
+  if found is some(at) and not columns[at + 1..].has("region") { return at }
+  fail Invalid { line: none, message: "the first row needs just one column called region" }
+}
+
+fn read_rows(text: Str, needs_regions: Bool) -> List<Place> {
   var rows = csv.reader(text, separator_of(text))
   columns = read_header(edit rows)
   name_column = columns.find("name")
@@ -43,6 +53,7 @@ fn read_rows(text: Str) -> List<Place> {
   }
 
   id_column = columns.find("id")
+  region_column = if needs_regions { some(find_region_column(columns)) } else { none }
   var places = List<Place>()
   while rows.next() {
     if rows.row.size != columns.size {
@@ -51,9 +62,11 @@ fn read_rows(text: Str) -> List<Place> {
 
     name = rows.row[name_column]
     id = if id_column is some(at) { unicode.trim(rows.row[at]) } else { "" }
+    region = if region_column is some(at) { normalize(rows.row[at]) } else { "" }
     places.push(Place {
       id: if id.is_empty() { "line {rows.line}" } else { id },
-      name: UnicodeData.normalize(unicode.trim(name)),
+      name: normalize(name),
+      region: if region.is_empty() { none } else { region },
     })
   }
 

@@ -58,3 +58,19 @@ test "a damaged register is refused" {
   expect read("id,name,ID\n1,Шу,2") fails Invalid { line: some(1), .. }
   expect read("id,name\n1,\"Шу") fails Invalid { line: some(2), .. }
 }
+
+fn regions(text: Str) -> List<Text?> { read(text, needs_regions: true).map(place => place.region) }
+
+test "a region's heading and cell are read as a name's are" {
+  expect regions("name; REGION\u{a0}\nШу;\u{a0}Абаи\u{306} \nІле;абай") == ["Абай", "абай"]
+}
+
+test "a blank cell is in no region" {
+  expect regions("name,region\nШу,\nІле, \u{a0}") == [none, none]
+}
+
+test "just one region column will do, but only if it's needed" {
+  text = each("name,oblast\nШу,Жамбыл", "region,name,Region \nЖамбыл,Шу,31")
+  expect regions(text) fails Invalid { .. }
+  expect read(text) == [Place { id: "line 2", name: "Шу", region: none }]
+}
