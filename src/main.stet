@@ -1,4 +1,4 @@
-// alphabet-impact --source FILE [--ways N] REGISTER TABLE...
+// alphabet-impact --source FILE [--ways N] [--region TEXT] REGISTER TABLE...
 //
 // Reports what each proposed Latin alphabet would do to a register of Cyrillic place names.
 import cli
@@ -17,12 +17,13 @@ data Options {
   tables: TableFiles,  // a proposal's [letters] and [spellings]
   source: cli.File,    // the Cyrillic alphabet's [letters] and [signs]
   ways: WayCount = 5,  // how many other ways back to list for a name
+  region: Text?,       // report on just the places that have this in the column called region
 }
 
 type TableFiles = List<cli.File> where it.size > 0
 
 Options is cli.Cli {
-  register as "REGISTER", tables as "TABLE", source as "--source FILE"
+  register as "REGISTER", tables as "TABLE", source as "--source FILE", region as "--region TEXT"
 }
 
 type Failure = bad_input(Text) | output_lost(Text)
@@ -44,12 +45,18 @@ fn print(text: Str) {
 // Nothing is printed until every file has been read.
 fn run(options: Options) {
   source = load(options.source, alphabet_file.read_source)
-  places = load(options.register, register.read)
+  region = options.region.map(typed => register.normalize(typed))
+  places = load(options.register, text => register.read(text, needs_regions: region is not none))
+  if region is some(wanted) and not places.any(place => place.region == wanted) {
+    fail Failure.bad_input("{options.register.text()}: no place is in the region \"{wanted}\"")
+  }
+
   reports = options.tables.map(file => {
     proposal = load(file, text => Proposal.read(text, source))
-    Report(file.text(), impact.assess(places, proposal))
+    Report(file.text(), impact.assess(places, proposal), region)
   })
 
+  if region is some(wanted) { print("{report.region_heading(wanted)}\n") }
   print(report.comparison(reports))
   for each_report in reports { print("\n{each_report.details(options.ways)}") }
 }

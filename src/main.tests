@@ -494,3 +494,86 @@ test "a marked row that's repeated or dropped is refused" with scenarios {
       == refusal("a.txt:11: ь$ can't be dropped, since it isn't one unmarked letter")
   })
 }
+
+// Takes each place as its name and its region, with a colon between them.
+fn run_in(region: Str, places: Str, tables: Str) -> CommandResult {
+  var rows = "id,name,region\n"
+  for at, place in places.split(',').list() { rows.add("{at + 1},{place.replace(":", ",")}\n") }
+  write_file("register", rows)
+  run_command("--source kazakh --region '{region}' register {tables}")
+}
+
+test "a collision that crosses a region's border is listed whole, and no other" with scenarios {
+  with_samples(() => {
+    places = "Іле:Абай,Ашат:Жамбыл,Иле:Жамбыл,Асхат:Жамбыл,Іле:,Ая/:Жамбыл,Іл/:Абай"
+    expect run_in("Абай", places, "2018").stdout == """
+      Region: Абай
+
+      Comparison
+      Table  Converted  Held  Merged  Reversible  Not reversible  Moved  To refile
+      2018           1     1       1           0               1      0          0
+      2018 drops ъ and ь, so no name is reversible. For 0 names, that is the only doubt.
+
+      == 2018 ==
+
+      Index
+      No.  Was  Latin  Name  ID  Notes
+        4    4  Ile    Іле   1   ambiguous, merges
+
+      Collisions
+      Latin  Name  ID
+      Ile    Иле   3
+             Іле   1
+             Іле   5
+
+      More than one way back
+      Latin  Name  ID  Also reads as
+      Ile    Іле   1   Иле | Илэ | Йле | Йлэ | Ілэ
+
+      Held for review
+      Name  ID  Reason
+      Іл/   7   unmapped / (U+002F SOLIDUS)
+
+      """
+  })
+}
+
+test "places with the same id and name are told apart by their regions" with scenarios {
+  with_samples(() => {
+    write_file("register", "id,name,region\n1,Шу,Абай\n1,Шу,Жамбыл\n")
+    expect section_of(run_command("--source kazakh --region Жамбыл register 2021"), "Index") == """
+      Index
+      No.  Was  Latin  Name  ID  Notes
+        2    2  Şu     Шу    1   reversible
+      """
+  })
+}
+
+test "how a region's accent was typed makes no difference" with scenarios {
+  with_samples(() => {
+    places = "Шу:Абай,Орал:Абаи\u{306},Тараз:Абаи"
+    result = run_in("Абаи\u{306}", places, "2021")
+    expect result == run_in("Абай", places, "2021")
+    expect result.stdout.starts_with("Region: Абай\n\n")
+    expect section_of(result, "Index") == """
+      Index
+      No.  Was  Latin  Name  ID  Notes
+        1    1  Oral   Орал  2   reversible
+        2    3  Şu     Шу    1   reversible, refile
+      """
+  })
+}
+
+test "a blank region is refused, though some cells are blank" with scenarios {
+  with_samples(() => {
+    expect run_in(each("", " "), "Шу:,Орал: ,Тараз:Жамбыл", "2021")
+      == refusal(`register: no place is in the region ""`)
+  })
+}
+
+test "a region's heading stays on one line" with scenarios {
+  with_samples(() => {
+    expect run_in("Батыс\nҚазақстан", "Орал:\"Батыс\nҚазақстан\"", "2021").stdout
+      .starts_with("Region: Батыс\u{fffd}Қазақстан\n\nComparison\n")
+  })
+}

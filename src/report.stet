@@ -12,9 +12,11 @@ import ./register { Place }
 // How many other ways back to list for a name.
 pub type WayCount = Int where 1 <= it <= 1_000_000_000
 
-// What's reported about one proposal.
+// What's reported about one proposal. The findings are always those of the whole register, and a
+// region only decides which of them are listed and counted.
 pub type Report {
   title: Text,
+  region: Text?,
   impact: Impact,
   collisions: List<List<Entry>>,
   is_refiled: List<Bool>,  // For each position in the index.
@@ -24,17 +26,52 @@ pub type Report {
 
 spec fn Report.merges(self, entry: Entry) -> Bool { collisions.merges(entry, @impact.entries) }
 
-pub fn Report.new(title: Str, take impact: Impact) -> Report {
-  claim identical(result.impact, old impact)
+pub fn Report.new(title: Str, take impact: Impact, region: Text? = none) -> Report {
+  claim identical(result.impact, old impact) and result.region == region
 
   is_refiled = movement.to_refile(impact.index)
   Report {
     title: printf.replace_control_chars(title),
+    region,
     collisions: collisions.find(impact.entries),
     impact,
     is_refiled,
   }
 }
+
+fn Report.covers(self, place: Place) -> Bool {
+  // The claims call this, so a change here would otherwise change them too.
+  claim if @region is some(region) { result == (place.region == region) } else { result }
+
+  @region is none or place.region == @region
+}
+
+spec fn Report.covers_position(self, position: Int) -> Bool {
+  was = @impact.index.get(position) else return false
+  entry = @impact.entries.get(was) else return false
+  @covers(entry.place)
+}
+
+// Where the places that it covers are in the whole index.
+spec fn Report.positions(self) -> [Int] {
+  range_list(0, @impact.index.size).filter(position => @covers_position(position))
+}
+
+fn Report.covered_positions(self) -> List<Int> {
+  claim result == @positions()
+
+  List
+    .filled_by(@impact.index.size, position => position)
+    .filter(position => @covers(@impact.entries[@impact.index[position]].place))
+}
+
+fn Report.merged_names(self) -> Set<Text> {
+  claim every entry in @impact.entries { result.has(entry.new_name()) == @merges(entry) }
+
+  Set.of(@collisions.map(group => copy group[0].new_name()))
+}
+
+pub fn region_heading(region: Str) -> Text { "Region: {printf.replace_control_chars(region)}\n" }
 
 // Sets the proposals side by side.
 pub fn comparison(reports: [Report]) -> Text {
@@ -53,50 +90,50 @@ pub fn comparison(reports: [Report]) -> Text {
 }
 
 fn Report.totals(self) -> List<Text> {
-  // Each number counts the rows of the register that its heading describes.
+  // Of the rows of the register that it covers, each number counts those that its heading
+  // describes.
   claim result == [
     @title,
-    "{@impact.index.size}",
-    "{@impact.held.size}",
-    "{@impact.entries.count(entry => @merges(entry))}",
-    "{@impact.entries.count(entry => entry.reversibility is :reversible)}",
-    "{@impact.entries.count(entry => entry.reversibility is not :reversible)}",
-    "{range_list(0, @impact.index.size).count(position => @impact.index[position] != position)}",
-    "{@is_refiled.count_of(true)}",
+    "{@impact.entries.count(entry => @covers(entry.place))}",
+    "{@impact.held.count(place => @covers(place))}",
+    "{@impact.entries.count(entry => @covers(entry.place) and @merges(entry))}",
+    "{@impact.entries.count(entry => @covers(entry.place) and entry.reversibility is :reversible)}",
+    "{@impact.entries.count(entry => @covers(entry.place) and entry.reversibility is not :reversible)}",
+    "{@positions().count(position => @impact.index.get(position) != position)}",
+    "{@positions().count(position => @is_refiled.get(position) == true)}",
   ]
 
-  converted = @impact.entries.size
-  reversible = @impact.entries.count(entry => entry.reversibility is :reversible)
-  merged = @collisions.sum(group => group.size)
-  refiled = @is_refiled.count(is_refiled => is_refiled)
-  var moved = 0
-  for position, was in @impact.index {
-    invariant moved == range_list(0, position).count(done => @impact.index[done] != done)
+  merged_names = @merged_names()
+  converted = @impact.entries.count(entry => @covers(entry.place))
+  held = @impact.held.count(place => @covers(place))
+  merged =
+    @impact.entries.count(entry => @covers(entry.place) and merged_names.has(entry.new_name()))
+  reversible = @count_with_verdict(:reversible)
+  positions = @covered_positions()
+  moved = positions.count(position => @impact.index[position] != position)
+  refiled = positions.count(position => @is_refiled[position])
 
-    if position != was { moved += 1 }
-  }
+  prove merged == @impact.entries.count(entry => @covers(entry.place) and @merges(entry))
+  prove reversible
+    == @impact.entries.count(entry => @covers(entry.place) and entry.reversibility is :reversible)
+  prove converted - reversible == @impact.entries.count(
+    entry => @covers(entry.place) and entry.reversibility is not :reversible
+  )
+  prove moved == @positions().count(position => @impact.index.get(position) != position)
+  prove refiled == @positions().count(position => @is_refiled.get(position) == true)
 
-  prove converted == @impact.index.size and refiled == @is_refiled.count_of(true)
-  prove merged == @impact.entries.count(entry => @merges(entry))
-  prove converted - reversible
-    == @impact.entries.count(entry => entry.reversibility is not :reversible)
-
-  counts = [
-    converted,
-    @impact.held.size,
-    merged,
-    reversible,
-    converted - reversible,
-    moved,
-    refiled,
-  ]
+  counts = [converted, held, merged, reversible, converted - reversible, moved, refiled]
   [@title] + counts.map(count => "{count}")
+}
+
+fn Report.count_with_verdict(self, reversibility: Reversibility) -> Int {
+  @impact.entries.count(entry => @covers(entry.place) and entry.reversibility == reversibility)
 }
 
 fn Report.note_on_dropped(self) -> Text? {
   dropped = @impact.proposal.dropped_letters()
   if dropped.is_empty() { return none }
-  only_doubt = @impact.entries.count(entry => entry.reversibility is :could_hide_letter)
+  only_doubt = @count_with_verdict(:could_hide_letter)
   "{@title} drops {dropped.join(" and ")}, so no name is reversible. "
     + "For {only_doubt.with_noun("name", "names")}, that is the only doubt.\n"
 }
@@ -153,14 +190,16 @@ spec fn Report.is_index_row(self, row: [Text], position: Int) -> Bool {
 }
 
 fn Report.index_rows(self) -> List<List<Text>> {
-  claim result.size == @impact.index.size
-  claim every position, row in result { @is_index_row(row, position) }
+  claim result.size == @positions().size
+  claim every at, row in result { @is_index_row(row, @positions()[at]) }
 
-  merged = Set.of(@collisions.map(group => copy group[0].new_name()))
+  merged = @merged_names()
+  positions = @covered_positions()
   var rows = List<List<Text>>()
-  for position, was in @impact.index {
-    invariant rows.size == position and every done, row in rows { @is_index_row(row, done) }
+  for at, position in positions {
+    invariant rows.size == at and every done, row in rows { @is_index_row(row, positions[done]) }
 
+    was = @impact.index[position]
     entry = @impact.entries[was]
     notes = notes_on(entry.reversibility, merged.has(entry.new_name()), @is_refiled[position])
     rows.push(["{position + 1}", "{was + 1}", entry.latin, entry.place.name, entry.place.id, notes])
@@ -170,15 +209,16 @@ fn Report.index_rows(self) -> List<List<Text>> {
 }
 
 // If a row's notes say "reversible", no spelling but the name in that row gives the row's Latin.
-pub proof fn reversible_row_has_one_source(report: Report, position: Int, other: [Char]) {
-  claim if report.index_rows().get(position) is some([_, _, latin, name, _, notes]) {
+pub proof fn reversible_row_has_one_source(report: Report, at: Int, other: [Char]) {
+  claim if report.index_rows().get(at) is some([_, _, latin, name, _, notes]) {
     if notes.starts_with("reversible") and report.impact.proposal.table.convert(other) == latin {
       other == name.char_list()
     }
   }
 
   table = report.impact.proposal.table
-  if report.impact.index.get(position) is some(was) {
+  if report.positions().get(at) is some(position)
+      and report.impact.index.get(position) is some(was) {
     entry = report.impact.entries[was]
     if entry.reversibility is :reversible and table.maps(other) {
       conversion.verdict_has_one_source(table, entry.place.name.char_list(), other)
@@ -208,16 +248,23 @@ spec fn group_as_read(group: [Entry]) -> [(Bool, Text, Text)?] {
   range_list(0, group.size).map(at => some((at == 0, group[at].place.name, group[at].place.id)))
 }
 
+// Names that become identical are always reported together, even across a region's border. So a
+// collision is listed whole if it has any place that the report covers.
+fn Report.lists_collision(self, group: [Entry]) -> Bool { group.any(entry => @covers(entry.place)) }
+
 fn Report.collision_rows(self) -> List<List<Text>> {
   // Each collision's places are in consecutive rows, of which just the first has a label.
   claim result.map(row => read_collision_row(row))
-    == @collisions.flat_map(group => group_as_read(group))
+    == @collisions.filter(group => @lists_collision(group)).flat_map(group => group_as_read(group))
 
   var rows = List<List<Text>>()
   for done, group in @collisions {
     invariant rows.map(row => read_collision_row(row))
-      == @collisions[..done].flat_map(earlier => group_as_read(earlier))
+      == @collisions[..done]
+        .filter(earlier => @lists_collision(earlier))
+        .flat_map(earlier => group_as_read(earlier))
 
+    if not @lists_collision(group) { continue }
     spec above = rows.map(row => read_collision_row(row))
     for at, entry in group {
       invariant rows.map(row => read_collision_row(row)) == above + group_as_read(group)[..at]
@@ -241,7 +288,7 @@ fn Report.ways_back_section(self, max_ways: WayCount) -> Text {
 
 spec fn Report.cells_if_doubted(self, was: Int) -> [[Text]] {
   entry = @impact.entries.get(was) else return []
-  if entry.reversibility is :reversible {
+  if entry.reversibility is :reversible or not @covers(entry.place) {
     []
   } else {
     [[entry.latin, entry.place.name, entry.place.id]]
@@ -251,7 +298,7 @@ spec fn Report.cells_if_doubted(self, was: Int) -> [[Text]] {
 fn Report.ways_back_rows(self, max_ways: WayCount) -> List<List<Text>> {
   claim never panics
 
-  // There's one row for each name that isn't reversible, in the index's order.
+  // There's one row for each name that it covers and that isn't reversible, in the index's order.
   claim result.map(row => row.first_items(3))
     == @impact.index.flat_map(was => @cells_if_doubted(was))
 
@@ -262,7 +309,7 @@ fn Report.ways_back_rows(self, max_ways: WayCount) -> List<List<Text>> {
       == @impact.index[..position].flat_map(done => @cells_if_doubted(done))
 
     entry = @impact.entries[was]
-    if entry.reversibility is :reversible { continue }
+    if entry.reversibility is :reversible or not @covers(entry.place) { continue }
     others = @other_ways_back(entry, max_ways) else "the same, with {dropped} added"
     rows.push([entry.latin, entry.place.name, entry.place.id, others])
   }
@@ -286,19 +333,28 @@ fn Report.held_section(self) -> Text {
 }
 
 // A row with no id gives another reason for the place above it.
-spec fn place_in(row: [Text]) -> [Place] {
-  if row is [name, id, _] and id.size > 0 { [Place { id, name }] } else { [] }
+spec fn place_in(row: [Text]) -> [(Text, Text)] {
+  if row is [name, id, _] and id.size > 0 { [(name, id)] } else { [] }
+}
+
+// The name and id of each of these places that it covers.
+spec fn Report.covered_among(self, places: [Place]) -> [(Text, Text)] {
+  places.filter(place => @covers(place)).map(place => (place.name, place.id))
 }
 
 fn Report.held_rows(self) -> List<List<Text>> {
-  // Every held place is listed once, in the register's order, and no other.
-  claim result.flat_map(row => place_in(row)) == @impact.held
+  // Every held place that it covers is listed once, in the register's order, and no other.
+  claim result.flat_map(row => place_in(row)) == @covered_among(@impact.held)
   claim every row in result { place_in(row).size == 1 or row is ["", "", _] }
 
   var rows = List<List<Text>>()
   for done, place in @impact.held {
+    invariant rows.flat_map(row => place_in(row)) == @covered_among(@impact.held[..done])
+
+    if not @covers(place) { continue }
     for at, reason in @reasons_to_hold(place.name) {
-      invariant rows.flat_map(row => place_in(row)) == @impact.held[..done + min(at, 1)]
+      invariant rows.flat_map(row => place_in(row))
+        == @covered_among(@impact.held[..done + min(at, 1)])
 
       rows.push(if at == 0 { [place.name, place.id, reason] } else { ["", "", reason] })
     }
