@@ -577,3 +577,252 @@ test "a region's heading stays on one line" with scenarios {
       .starts_with("Region: Батыс\u{fffd}Қазақстан\n\nComparison\n")
   })
 }
+
+fn write_plain_table(name: Str, more_spellings: Str = "") {
+  write_table(
+    name,
+    "A a, B b, E e, I ı, İ i, K k, L l, M m, O o, Ö ö, Q q, R r, S s, T t, U u, Y y, Z z",
+    "а a, б b, е e, з z, к k, қ q, л l, м m, о o, ө ö, р r, с s, т t, у u, ы y, і ı, {more_spellings}",
+  )
+}
+
+test "a region's rows keep their positions and notes from the whole index" with scenarios {
+  with_samples(() => {
+    write_plain_table("a.txt")
+    places = "Тараз:Жамбыл,Есіл:Ақмола,Ақкөл:Ақмола,Мерке:Жамбыл,"
+      + "Ақкөл:Жамбыл,Қосалқы-1:Ақмола,Орал:Батыс Қазақстан,Атбасар:Ақмола"
+    result = run_in("Ақмола", places, "a.txt")
+    expect result.exit_code == 0
+    expect result.stdout == """
+      Region: Ақмола
+
+      Comparison
+      Table  Converted  Held  Merged  Reversible  Not reversible  Moved  To refile
+      a.txt          4     0       0           4               0      1          1
+
+      == a.txt ==
+
+      Index
+      No.  Was  Latin      Name       ID  Notes
+        1    1  Aqköl      Ақкөл      3   reversible
+        3    3  Atbasar    Атбасар    8   reversible
+        4    4  Esıl       Есіл       2   reversible
+        7    5  Qosalqy-1  Қосалқы-1  6   reversible, refile
+
+      Collisions: none
+
+      More than one way back: none
+
+      Held for review: none
+
+      """
+  })
+}
+
+test "each table's numbers count just the region's places" with scenarios {
+  with_samples(() => {
+    write_plain_table("a.txt")
+    write_plain_table("b.txt", "ь (dropped), я ia")
+    places = "Тоболь:Қостанай,Баят:Қостанай,Ақсу:Павлодар,Бестөбе:Қостанай,"
+      + "Шу:Жамбыл,Тараз:Жамбыл,Рузаль:Павлодар,Есіл:Ақмола"
+    result = run_in("Қостанай", places, "a.txt b.txt")
+    expect result.exit_code == 0
+    expect result.stdout == """
+      Region: Қостанай
+
+      Comparison
+      Table  Converted  Held  Merged  Reversible  Not reversible  Moved  To refile
+      a.txt          1     2       0           1               0      0          0
+      b.txt          3     0       0           0               3      0          0
+      b.txt drops ь, so no name is reversible. For 2 names, that is the only doubt.
+
+      == a.txt ==
+
+      Index
+      No.  Was  Latin    Name     ID  Notes
+        2    2  Bestöbe  Бестөбе  4   reversible
+
+      Collisions: none
+
+      More than one way back: none
+
+      Held for review
+      Name    ID  Reason
+      Тоболь  1   unmapped ь (U+044C CYRILLIC SMALL LETTER SOFT SIGN)
+      Баят    2   unmapped я (U+044F CYRILLIC SMALL LETTER YA)
+
+      == b.txt ==
+
+      Index
+      No.  Was  Latin    Name     ID  Notes
+        2    2  Baiat    Баят     2   could hide a letter
+        3    3  Bestöbe  Бестөбе  4   could hide a letter
+        7    7  Tobol    Тоболь   1   loses a letter
+
+      Collisions: none
+
+      More than one way back
+      Latin    Name     ID  Also reads as
+      Baiat    Баят     2   the same, with ь added
+      Bestöbe  Бестөбе  4   the same, with ь added
+      Tobol    Тоболь   1   Тобол
+
+      Held for review: none
+
+      """
+  })
+}
+
+test "a collision inside a region is listed" with scenarios {
+  with_samples(() => {
+    write_table(
+      "a.txt",
+      "A a, H h, L l, R r, S s, T t, Y y, Z z",
+      "а a, з z, л l, р r, с s, т t, х h, ш sh, ы y",
+    )
+    places = "Асхат:Абай,Арал:Қызылорда,Ашат:Абай,Ашыл:Қызылорда,Алаш:Абай,Тараз:Жамбыл"
+    result = run_in("Абай", places, "a.txt")
+    expect result.exit_code == 0
+    expect result.stdout == """
+      Region: Абай
+
+      Comparison
+      Table  Converted  Held  Merged  Reversible  Not reversible  Moved  To refile
+      a.txt          3     0       2           0               3      0          0
+
+      == a.txt ==
+
+      Index
+      No.  Was  Latin  Name   ID  Notes
+        1    1  Alash  Алаш   5   ambiguous
+        3    3  Ashat  Асхат  1   ambiguous, merges
+        4    4  Ashat  Ашат   3   ambiguous, merges
+
+      Collisions
+      Latin  Name   ID
+      Ashat  Асхат  1
+             Ашат   3
+
+      More than one way back
+      Latin  Name   ID  Also reads as
+      Alash  Алаш   5   Аласх
+      Ashat  Асхат  1   Ашат
+      Ashat  Ашат   3   Асхат
+
+      Held for review: none
+
+      """
+  })
+}
+
+test "a region is matched whole and by its capitals, apart from spaces around it" with scenarios {
+  with_samples(() => {
+    write_plain_table("a.txt")
+    register = """
+      Region ;name
+       Алматы облысы ;Есік
+      Алматы;Алатау
+      Алматы;Алмалы
+      алматы облысы;Бақ
+      ;Арал
+      Алматы облысы;Ақсу
+      Алматы облысы 2;Мерке
+
+      """
+    write_file("register", register)
+    result = run_command("--source kazakh --region ' Алматы облысы' register a.txt")
+    expect result.exit_code == 0
+    expect result.stdout == """
+      Region: Алматы облысы
+
+      Comparison
+      Table  Converted  Held  Merged  Reversible  Not reversible  Moved  To refile
+      a.txt          2     0       0           2               0      1          1
+
+      == a.txt ==
+
+      Index
+      No.  Was  Latin  Name  ID      Notes
+        3    1  Aqsu   Ақсу  line 7  reversible, refile
+        6    6  Esık   Есік  line 2  reversible
+
+      Collisions: none
+
+      More than one way back: none
+
+      Held for review: none
+
+      """
+  })
+}
+
+test "a region whose places are all held has an empty index" with scenarios {
+  with_samples(() => {
+    write_plain_table("a.txt")
+    result = run_in("Жамбыл", "Шу:Жамбыл,Ақсу:Павлодар,Шар:Абай", "a.txt")
+    expect result.exit_code == 0
+    expect result.stdout == """
+      Region: Жамбыл
+
+      Comparison
+      Table  Converted  Held  Merged  Reversible  Not reversible  Moved  To refile
+      a.txt          0     1       0           0               0      0          0
+
+      == a.txt ==
+
+      Index: none
+
+      Collisions: none
+
+      More than one way back: none
+
+      Held for review
+      Name  ID  Reason
+      Шу    1   unmapped Ш (U+0428 CYRILLIC CAPITAL LETTER SHA)
+
+      """
+  })
+}
+
+test "a region that has no place, or no single column, is refused" with scenarios {
+  with_samples(() => {
+    write_plain_table("a.txt")
+    expect run_in("Жамбул", "Тараз:Жамбыл,Ақсу:Павлодар", "a.txt")
+      == refusal(`register: no place is in the region "Жамбул"`)
+
+    write_file(
+      "register.csv",
+      each("id,name,oblast\n1,Тараз,Жамбыл\n", "region,name,region\nЖамбыл,Тараз,31\n"),
+    )
+    expect run_command("--source kazakh --region Жамбыл register.csv a.txt")
+      == refusal("register.csv: the first row needs just one column called region")
+  })
+}
+
+test "without the option, region columns are ignored" with scenarios {
+  with_samples(() => {
+    write_plain_table("a.txt")
+    write_file("register", "id,region,name,region\n1,Жамбыл,Тараз,31\n2,,Ақсу,55\n")
+    result = run_command("--source kazakh register a.txt")
+    expect result.exit_code == 0
+    expect result.stdout == """
+      Comparison
+      Table  Converted  Held  Merged  Reversible  Not reversible  Moved  To refile
+      a.txt          2     0       0           2               0      0          0
+
+      == a.txt ==
+
+      Index
+      No.  Was  Latin  Name   ID  Notes
+        1    1  Aqsu   Ақсу   2   reversible
+        2    2  Taraz  Тараз  1   reversible
+
+      Collisions: none
+
+      More than one way back: none
+
+      Held for review: none
+
+      """
+  })
+}
