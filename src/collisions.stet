@@ -27,6 +27,11 @@ pub spec fn are_collisions(groups: [List<Entry>], entries: [Entry]) -> Bool {
     and groups.sum(group => group.size) == entries.count(entry => merges(entry, entries))
 }
 
+pub proof fn group_is_whole(group: [Entry], entries: [Entry], member: Entry) {
+  require is_collision(group, entries), entries.has(member)
+  claim if member.new_name() == group[0].new_name() { group.has(member) }
+}
+
 // Returns each group of entries in which different names have the same Latin spelling.
 pub fn find(entries: [Entry]) -> List<List<Entry>> {
   claim are_collisions(result, entries)

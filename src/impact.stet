@@ -98,6 +98,28 @@ pub fn assess(places: [Place], proposal: Proposal) -> Impact {
   Impact { proposal, held, index: latin_order(entries), entries }
 }
 
+// The converted places, in the proposed order.
+pub spec fn Impact.indexed(self) -> [Place] { @index.map(was => @entries[was].place) }
+
+pub proof fn no_place_goes_missing(places: [Place], proposal: Proposal) {
+  claim if assess(places, proposal) returns impact {
+    is_permutation(impact.indexed() + impact.held, places)
+  }
+
+  if assess(places, proposal) returns impact {
+    converted = impact.entries.map(entry => entry.place)
+    numbers = range_list(0, impact.entries.size)
+    permutation_map(impact.index, numbers, was => impact.entries[was].place)
+    prove numbers.map(was => impact.entries[was].place) == converted
+    prove is_permutation(impact.indexed(), converted)
+    permutation_partition(
+      places,
+      place => not needs_review(place, proposal.table),
+      place => needs_review(place, proposal.table),
+    )
+  }
+}
+
 fn sort_by_name(edit entries: List<Entry>, source: Alphabet) {
   proved require every entry in entries { source.can_write(entry.place.name) }
   claim is_permutation(entries, old entries) and is_old_index(entries, source)

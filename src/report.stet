@@ -1,4 +1,6 @@
 // Words the findings.
+part extract, proofs/report
+
 import printf
 import ./alphabet { Alphabet }
 import ./characters { Lookalike, UnicodeData }
@@ -7,6 +9,7 @@ import ./columns { Column, left, right }
 import ./conversion { Reversibility }
 import ./impact { Entry, Impact }
 import ./movement
+import ./proposal { Proposal }
 import ./register { Place }
 
 // How many other ways back to list for a name.
@@ -250,7 +253,11 @@ spec fn group_as_read(group: [Entry]) -> [(Bool, Text, Text)?] {
 
 // Names that become identical are always reported together, even across a region's border. So a
 // collision is listed whole if it has any place that the report covers.
-fn Report.lists_collision(self, group: [Entry]) -> Bool { group.any(entry => @covers(entry.place)) }
+fn Report.lists_collision(self, group: [Entry]) -> Bool {
+  claim result == any entry in group { @covers(entry.place) }
+
+  group.any(entry => @covers(entry.place))
+}
 
 fn Report.collision_rows(self) -> List<List<Text>> {
   // Each collision's places are in consecutive rows, of which just the first has a label.
