@@ -20,6 +20,17 @@ END
 # Of the 20^4 names, 19^4 have no я. All but 17^4 of those have и or й, and so merge with another.
 test "$(totals many.csv)" = "130321 29679 46800"
 
+# The same names, in a region for each first letter. Of the 19^3 in И that have no я, each merges
+# with one in Й, so its collisions are listed with as many places again.
+python3 -X utf8 - > regions.csv <<'END'
+print("name,region")
+for name in open("many.csv").read().splitlines()[1:]:
+    print(f"{name},{name[0]}")
+END
+"$PROGRAM" --source "$samples/kazakh.txt" --region И regions.csv "$samples/2021.txt" > report
+test "$(awk 'NR == 5 { print $(NF - 6), $(NF - 5), $(NF - 4) }' report)" = "6859 1141 6859"
+test "$(sed -n '/^Collisions/,/^More/p' report | grep -c ауылы)" = 13718
+
 python3 -X utf8 -c 'print("name\n" + "ший" * 60000)' > long.csv
 test "$(totals long.csv)" = "1 0 0"
 grep -q '| and more$' report

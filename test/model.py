@@ -5,6 +5,7 @@ Each run has a random source order and up to three random tables. The register h
 to four characters, so it has every source of a short spelling. It's shuffled, and also has repeated
 names, names with spaces and names with mistakes. With --groups, tables have groups and marks,
 which slow the model down, so each register has a sample of the short names.
+Each run also asks for one region's report, and compares it with the whole one.
 """
 import bisect
 import functools
@@ -30,7 +31,9 @@ SPELLINGS += ["", None]  # "" drops a letter, and None gives it no row.
 FORMS = {"small": str.lower, "capitalized": str.capitalize, "all caps": str.upper}
 REACH = 5  # A row looks at up to four letters, and the character after them.
 
-Place = namedtuple("Place", "id name")
+REGIONS = ["Абай", "абай", "Абай 2"]
+
+Place = namedtuple("Place", "id name region")
 
 
 class Table:
@@ -205,8 +208,8 @@ class Findings:
         }
         self.merged = {place for group in self.collisions.values() for place in group}
 
-    def count(self, verdict):
-        return list(self.verdicts.values()).count(verdict)
+    def count(self, verdict, region=None):
+        return sum(self.verdicts[p] == verdict for p in self.index if region in [None, p.region])
 
     def totals(self):
         return [
@@ -220,8 +223,8 @@ class Findings:
             self.to_refile,
         ]
 
-    def note_on_dropped(self):
-        doubted = self.count("could hide a letter")
+    def note_on_dropped(self, region=None):
+        doubted = self.count("could hide a letter", region)
         return (
             f"{self.table.title} drops {' and '.join(self.dropped)}, so no name is reversible. "
             f"For {doubted:,} name{'' if doubted == 1 else 's'}, that is the only doubt."
@@ -241,10 +244,11 @@ class Findings:
             expected.append([number, was, self.latin[place], place.name, place.id, notes])
         assert_rows([row[:5] + [row[5].removesuffix(", refile")] for row in rows], expected)
 
-    def check_collisions(self, section):
+    def check_collisions(self, section, region=None):
         expected = [
             ["" if at else latin or "(blank)", place.name, place.id]
             for latin, group in self.collisions.items()
+            if any(region in [None, place.region] for place in group)
             for at, place in enumerate(group)
         ]
         assert_rows(read_rows(section, "Collisions", ["Latin", "Name", "ID"]), expected)
@@ -265,10 +269,11 @@ class Findings:
                 assert listed.pop() == "and more", row
             assert len(others & set(listed)) == len(listed) == min(len(others), max_ways), row
 
-    def check_held(self, section):
+    def check_held(self, section, region=None):
         expected = [
             ["", "", why] if at else [place.name, place.id, why]
             for place in self.held
+            if region in [None, place.region]
             for at, why in enumerate(self.table.reasons_to_hold(place.name))
         ]
         assert_rows(read_rows(section, "Held for review", ["Name", "ID", "Reason"]), expected)
@@ -286,6 +291,37 @@ class Findings:
             elif len(latin) <= 3 and " " not in latin and not self.table.has_groups:
                 assert sources[latin] != {place.name}, place
 
+    def check_extract(self, region, totals, sections, whole_sections):
+        """Compares a region's part with the whole report, which has been checked."""
+        own = [place for place in self.index if place.region == region]
+        held = [place for place in self.held if place.region == region]
+        ids = {place.id for place in own}
+
+        def narrowed(at, title, headings):
+            whole = read_rows(whole_sections[at], title, headings)
+            rows = read_rows(sections[at], title, headings)
+            assert_rows(rows, [row for row in whole if row[-2] in ids])
+            return rows
+
+        assert sections[0] == whole_sections[0]
+        index = narrowed(1, "Index", ["No.", "Was", "Latin", "Name", "ID", "Notes"])
+        self.check_collisions(sections[2], region)
+        narrowed(3, "More than one way back", ["Latin", "Name", "ID", "Also reads as"])
+        self.check_held(sections[4], region)
+
+        reversible = self.count("reversible", region)
+        expected = [
+            self.table.title,
+            len(own),
+            len(held),
+            len(self.merged.intersection(own)),
+            reversible,
+            len(own) - reversible,
+            sum(row[0] != row[1] for row in index),
+            sum(row[5].endswith(", refile") for row in index),
+        ]
+        assert_rows([totals.split()], [expected])
+
 
 def random_places(chance, has_groups):
     def names_from(characters):
@@ -296,7 +332,7 @@ def random_places(chance, has_groups):
     names += names_from([" ", *CHARACTERS]) + names_from([" ", *CHARACTERS, *MISTAKES])
     chance.shuffle(names)
     ids = chance.sample(range(len(names)), len(names))
-    return [Place(str(number), name) for number, name in zip(ids, names)]
+    return [Place(str(n), name, ["", *REGIONS][n % 4]) for n, name in zip(ids, names)]
 
 
 def write(path, lines, chance):
@@ -312,7 +348,7 @@ def check(chance, has_groups):
     print(source, max_ways, [table.lines() for table in tables])
 
     write("source", ["[signs]", "-", "[letters]", *(f"{c.upper()} {c}" for c in source)], chance)
-    write("register", ["id,name", *(",".join(place) for place in places)], chance)
+    write("register", ["id,name,region", *(",".join(place) for place in places)], chance)
     for table in tables:
         write(table.title, table.lines(), chance)
     options = ["--source", "source"] + ([] if max_ways == 5 else ["--ways", str(max_ways)])
@@ -333,6 +369,18 @@ def check(chance, has_groups):
         found.check_held(held)
         found.check_verdicts_by_converting()
     assert not sections
+
+    region = chance.choice(REGIONS)
+    typed = unicodedata.normalize(chance.choice(["NFC", "NFD"]), f" {region} ")
+    extract = subprocess.check_output([*command, "--region", typed], encoding="utf-8")
+    heading, comparison, *sections = extract.removesuffix("\n").split("\n\n")
+    whole_sections = report.removesuffix("\n").split("\n\n")[1:]
+    assert heading == f"Region: {region}" and len(sections) == len(whole_sections)
+    lines = comparison.split("\n")[2:]
+    assert lines[len(tables) :] == [f.note_on_dropped(region) for f in findings if f.dropped], lines
+    for at, found in enumerate(findings):
+        own = slice(5 * at, 5 * at + 5)
+        found.check_extract(region, lines[at], sections[own], whole_sections[own])
 
 
 for seed in range(40):
