@@ -54,12 +54,7 @@ pub proof fn no_collision_is_parted(report: Report, own: Entry, other: Entry) {
     report.lists_collision(group) and group.has(own) and group.has(other)
   }
 
-  prove report.merges(own)
-  prove any group in report.collisions { group[0].new_name() == own.new_name() }
-
   if report.collisions.first_where(group => group[0].new_name() == own.new_name()) is some(group) {
     collisions.group_is_whole(group, report.impact.entries, own)
-    collisions.group_is_whole(group, report.impact.entries, other)
-    prove report.lists_collision(group)
   }
 }

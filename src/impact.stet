@@ -111,12 +111,6 @@ pub proof fn no_place_goes_missing(places: [Place], proposal: Proposal) {
     numbers = range_list(0, impact.entries.size)
     permutation_map(impact.index, numbers, was => impact.entries[was].place)
     prove numbers.map(was => impact.entries[was].place) == converted
-    prove is_permutation(impact.indexed(), converted)
-    permutation_partition(
-      places,
-      place => not needs_review(place, proposal.table),
-      place => needs_review(place, proposal.table),
-    )
   }
 }
 
