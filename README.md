@@ -31,9 +31,17 @@ For each table there follow its index, its collisions, its spellings with more t
 
 It exits with 0 when it has printed a report, whatever that says, with 2 for a mistake in a file or an option, and with 3 if the report couldn't be written. If its reader stops early, as `head` does, it ends quietly with 141.
 
+## One region's part
+
+`--region TEXT` prints an extract for a regional office, under the line `Region: TEXT`. The register then needs just one column called `region`. A place is in the region if its cell is that text, apart from spaces around either and how accents were typed. Capitals count, and a blank cell is in no region. If the column is missing or repeated, or no place is in the region, it exits with 2.
+
+The lists and the numbers are narrowed to the region's places. *No.*, *Was* and the notes are still those of the whole register.
+
+The one exception is a collision, which is listed whole if any of its places is in the region. So an office sees what its names merge with elsewhere, and Collisions can have more rows than *Merged* counts.
+
 ## The files
 
-All are UTF-8. **The register** is CSV, with a column called `name`, and perhaps one called `id`. Other columns are ignored.
+All are UTF-8. **The register** is CSV, with a column called `name`, and perhaps one called `id`. Other columns are ignored, apart from `region` with `--region`.
 
 **The source alphabet** lists its letters in order, each capital before its small letter. Its signs, and the space, are kept as they are by every table. Any other character holds a name for review.
 
@@ -76,7 +84,7 @@ A letter with no capital stands alone on its line. A digraph only needs its all-
 
 ## What's proved
 
-The proofs start from the register's names and from the rows of words in the other files, if those are accepted. They end at the cells of the report's rows. They assume that Stet's library, such as its sort, does what it says.
+The proofs start from the register's names and from the rows of words in the other files, if those are accepted. They end at the cells of the report's rows. They assume that Stet's library, such as its sort, does what it says. With `--region`, what they say is listed or counted is narrowed as the last point describes.
 
 - **Reversible.** If a row of the index says "reversible", no other source spelling converts to that row's Latin, whether or not it's in the register. Where the table drops nothing, every name with just one source spelling is called reversible. Every other converted name has one row under "More than one way back".
 - **Ways back.** Each way back that's found converts to exactly the Latin that it was found for, capitals included. The search finds every such spelling that uses no (dropped) row, once each, until it has as many as it was asked for. It can't run forever, and neither it nor listing what it finds can panic.
@@ -89,16 +97,18 @@ The proofs start from the register's names and from the rows of words in the oth
 - **Filing.** Every converted name can be filed in both indexes, so making its sort keys can't stop the report.
 - **Refiling.** The names that aren't marked "refile" are still in their old order, and no fewer marks would do.
 - **Totals.** Each of the seven numbers in a row of the Comparison counts the rows of the register that it should.
+- **A region.** Under each table, every place of the region is in the index or held for review, just once, and no other place is. Its row in the index is the one that it has in the whole report. The lists keep their order, and "More than one way back" and the seven numbers have just the region's places. A collision is listed, whole, exactly when it has one of them.
 
 ## What's only tested
 
 - Splitting the files into names and words, accepting good files, and refusing bad ones. That includes refusing a letter that's listed twice, a left side that's repeated or malformed, a dropped group or marked letter, a missing or mistaken all-caps form, and a Latin letter in the source alphabet, which is why a lookalike is always held.
+- Reading the regions from the register and from `--region`, without the spaces around them, refusing a region that has no column or no place, and the line that names it.
 - The Python code, and that it makes no difference how an accent was typed.
 - Putting the ways back under "Also reads as", with none repeated or wrongly left out, and in an order that doesn't depend on the rows'.
 - That the search for ways back is quick.
 - The reasons for holding a name, the words of the other three verdicts and of a collision's label, and the note on dropped letters.
 - Passing each file to the proved code, laying out the cells under their headings, and printing them.
 
-test/model.py compares every cell that the built program prints with a brute-force model, on up to three random tables at a time, and test/model_with_groups.sh does so with groups and marks. test/large.sh runs the program on 160,000 names, and on names of 100,000 letters or more.
+test/model.py compares every cell that the built program prints with a brute-force model, on up to three random tables at a time, and test/model_with_groups.sh does so with groups and marks. Both also compare a region's report with the whole one. test/large.sh runs the program on 160,000 names, with and without a region, and on names of 100,000 letters or more.
 
 None of the rules in NOTES.md relies on a check at run time. Stet's usual guards on indexes and arithmetic remain where they aren't proved.
