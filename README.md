@@ -84,20 +84,20 @@ A letter with no capital stands alone on its line. A digraph only needs its all-
 
 ## What's proved
 
-The proofs start from the register's names and from the rows of words in the other files, if those are accepted. They end at the cells of the report's rows. They assume that Stet's library, such as its sort, does what it says. With `--region`, what they say is listed or counted is narrowed as the last point describes.
+The proofs start once the files have been read and accepted, and end at the cells of the report's rows. They assume that Stet's library, such as its sort, does what it says. The points below describe the whole report, and the last says what `--region` keeps of it.
 
 - **Reversible.** If a row of the index says "reversible", no other source spelling converts to that row's Latin, whether or not it's in the register. Where the table drops nothing, every name with just one source spelling is called reversible. Every other converted name has one row under "More than one way back".
-- **Ways back.** Each way back that's found converts to exactly the Latin that it was found for, capitals included. The search finds every such spelling that uses no (dropped) row, once each, until it has as many as it was asked for. It can't run forever, and neither it nor listing what it finds can panic.
+- **Ways back.** Each way back that's found converts to exactly the Latin that it was found for, capitals included. The search finds every such spelling that uses no (dropped) row, once each, until it has as many as it was asked for. It can't run forever, and neither it nor listing what it finds can panic. The words "the same, with ь added" aren't a result of the search, and can be untrue where a row such as `^шу$` spells the whole name.
 - **Collisions.** Distinct names with the same Latin, apart from spaces around it, are in consecutive rows under one label, with every place that has that Latin. No group or place is listed twice, and nothing else is listed. Just those places are marked "merges".
 - **Held names.** A name is held exactly when it's blank or conversion reaches a character where no row fits, and is then listed once under "Held for review". Every other row of the register is in the index once, with its own id and Latin.
-- **The table.** Each alphabet has its file's letters and pairs, in the file's order. The table keeps the signs, and has each row's small, capitalized and all-caps forms, with the row's marks, and nothing else.
-- **Which row.** Wherever a row fits, one is used, and no row that fits has more letters, or as many and marks that come first. That holds for any order of the rows.
-- **Capitals.** A small letter is spelled as its row says, and its capital by the supplied pairs. Ш is SH if a capital follows it, or if one comes before it and no small letter follows. Otherwise it's Sh. A group only fits in its three forms, beside the neighbors that each allows.
+- **The table.** Each alphabet has its file's letters and pairs, in the file's order. Signs are kept as they are. Each row is applied in its small, capitalized and all-caps forms, with its `^` and `$`, and there are no other spellings.
+- **Which row.** Wherever a row fits, one is used, and it's one with the most letters. Among equals, both marks come first, then `^`, then `$`, then neither. That holds for any order of the rows.
+- **Capitals.** A small letter is spelled as its row says, and its capital by the supplied pairs. Ш is SH if a capital follows it, or if one comes before it and no small letter follows. Otherwise it's Sh. A group only fits in the three ways that are given under "The files".
 - **Order.** The old index follows the source alphabet, and the new one the table's. A name is filed by its own letters, apart from spaces around it, taking the longest that fits. Names that tie keep their order from the register in the old index, and from the old index in the new one. *No.* and *Was* are a name's positions in the two.
-- **Filing.** Every converted name can be filed in both indexes, so making its sort keys can't stop the report.
-- **Refiling.** The names that aren't marked "refile" are still in their old order, and no fewer marks would do.
-- **Totals.** Each of the seven numbers in a row of the Comparison counts the rows of the register that it should.
-- **A region.** Under each table, every place of the region is in the index or held for review, just once, and no other place is. Its row in the index is the one that it has in the whole report. The lists keep their order, and "More than one way back" and the seven numbers have just the region's places. A collision is listed, whole, exactly when it has one of them.
+- **Filing.** Every converted name can be filed in both indexes, so none can stop the report by having no place in the order.
+- **Refiling.** The names that aren't marked "refile" are still in their old order, and no fewer marks would do. An extract shows these same marks, though an index of just its places might need fewer.
+- **Totals.** The Comparison's seven numbers count exactly the places that are converted, held, merged, reversible, not reversible, moved and marked "refile".
+- **A region.** Under each table, every place of the region is in the index or held for review, just once, and no other place is. Its row in the index is the one that it has in the whole report. "More than one way back" and the seven numbers have just the region's places, and these lists keep their order. A collision is listed, whole, exactly when it has one of the region's places. All of this relies on the whole register being assessed before it's narrowed, which is only tested.
 
 ## What's only tested
 
@@ -106,6 +106,7 @@ The proofs start from the register's names and from the rows of words in the oth
 - The Python code, and that it makes no difference how an accent was typed.
 - Putting the ways back under "Also reads as", with none repeated or wrongly left out, and in an order that doesn't depend on the rows'.
 - That the search for ways back is quick.
+- The order in which the collisions are listed.
 - The reasons for holding a name, the words of the other three verdicts and of a collision's label, and the note on dropped letters.
 - Passing each file to the proved code, laying out the cells under their headings, and printing them.
 
