@@ -826,3 +826,26 @@ test "without the option, region columns are ignored" with scenarios {
       """
   })
 }
+
+// Its letters are on lines 2 to 26, with Ñ on 14, and its spellings on lines 29 to 47.
+const wide_letters = "A a, B b, C c, E e, H h, I ı, İ i, J j, K k, L l, M m, N n, Ñ ñ, O o, Ö ö, "
+  + "P p, Q q, R r, S s, T t, U u, W w, Y y, Z z, D d"
+
+fn write_wide_table(name: Str, more_spellings: Str = "", letters: Str = wide_letters) {
+  write_table(
+    name,
+    letters,
+    "а a, б b, е e, ж j, з z, к k, қ q, л l, м m, н n, ң ñ, о o, ө ö, р r, с s, т t, у u, ы y, "
+      + "і ı, {more_spellings}",
+  )
+}
+
+test "a mistyped (dropped) is refused" with scenarios {
+  with_samples(() => {
+    advice = "isn't a spelling: to drop a letter, write (dropped)"
+    write_wide_table("a.txt", "ъ (dropped), ь (droped)")
+    expect run_on("Тараз", "a.txt") == refusal("a.txt:49: (droped) {advice}")
+    write_wide_table("a.txt", "ъ dropped, ь (dropped)")
+    expect run_on("Тараз", "a.txt") == refusal("a.txt:48: dropped {advice}")
+  })
+}
