@@ -76,6 +76,8 @@ All are UTF-8. **The register** is CSV, with a column called `name`, and perhaps
 
 A row with `^` only fits at the start of a word, and one with `$` only at the end. It may have both. A word is a run of source letters, so a space or a sign ends it. Only one unmarked letter can be dropped.
 
+Only `(dropped)` drops a letter. A table is refused if any other spelling has a round bracket, or is just `dropped`. Other signs are allowed, as in `сх s-h`. Any other word is a spelling, so `ь none` turns Тоболь into Tobolnone.
+
 A name is converted from left to right. Of the rows that fit at the next letter, the one with most letters is used. Among equals, both marks come first, then `^`, then `$`, then neither. The rows' order doesn't matter. If no row fits, the letter is unmapped, and the name is held.
 
 A group fits when it's small (ия gives ia), when only its first letter is a capital and no capital is beside it (Ия gives İa), or when it's all capitals and no small letter is beside it (ИЯ gives İA).
@@ -101,7 +103,7 @@ The proofs start once the files have been read and accepted, and end at the cell
 
 ## What's only tested
 
-- Splitting the files into names and words, accepting good files, and refusing bad ones. That includes refusing a letter that's listed twice, a left side that's repeated or malformed, a dropped group or marked letter, a missing or mistaken all-caps form, and a Latin letter in the source alphabet, which is why a lookalike is always held.
+- Splitting the files into names and words, accepting good files, and refusing bad ones. That includes refusing a letter that's listed twice, a left side that's repeated or malformed, a dropped group or marked letter, a mistyped `(dropped)`, a missing or mistaken all-caps form, and a Latin letter in the source alphabet, which is why a lookalike is always held.
 - Reading the regions from the register and from `--region`, without the spaces around them, refusing a region that has no column or no place, and the line that names it.
 - The Python code, and that it makes no difference how an accent was typed.
 - Putting the ways back under "Also reads as", with none repeated or wrongly left out, and in an order that doesn't depend on the rows'.

@@ -65,10 +65,19 @@ pub fn Rule.read(row: Row, source: Source, alphabet: Alphabet) -> Rule {
     fail row.invalid("{cyrillic} can't be dropped, since it isn't one unmarked letter")
   }
 
+  if is_mistyped_drop(latin) {
+    fail row.invalid("{latin} isn't a spelling: to drop a letter, write {dropped}")
+  }
+
   forms = alphabet.forms(if latin == dropped { "" } else { latin })
     else fail row.invalid("{identify(latin)} isn't written in this alphabet's small letters")
 
   Rule { left, latin: forms }
+}
+
+// Brackets may be signs, so an alphabet can often write these words.
+fn is_mistyped_drop(latin: Str) -> Bool {
+  latin != dropped and (latin.has('(') or latin.has(')') or latin == "dropped")
 }
 
 fn identify(word: Str) -> Text {
