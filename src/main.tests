@@ -849,3 +849,34 @@ test "a mistyped (dropped) is refused" with scenarios {
     expect run_on("Тараз", "a.txt") == refusal("a.txt:48: dropped {advice}")
   })
 }
+
+test "a run of spaces counts as one in a region, but not in a name" with scenarios {
+  with_samples(() => {
+    write_wide_table("a.txt")
+    places = "Есік:Алматы II,Ақ  су:Алматы II,Ақ су:Алматы \u{a0}II,Мерке:Алматы-II,Алатау:Алматы"
+    result = run_in("Алматы\u{a0} II", places, "a.txt")
+    expect result.exit_code == 0
+    expect result.stdout == """
+      Region: Алматы II
+
+      Comparison
+      Table  Converted  Held  Merged  Reversible  Not reversible  Moved  To refile
+      a.txt          3     0       0           3               0      2          0
+
+      == a.txt ==
+
+      Index
+      No.  Was  Latin   Name    ID  Notes
+        2    1  Aq  su  Ақ  су  2   reversible
+        3    2  Aq su   Ақ су   3   reversible
+        4    4  Esık    Есік    1   reversible
+
+      Collisions: none
+
+      More than one way back: none
+
+      Held for review: none
+
+      """
+  })
+}
