@@ -880,3 +880,37 @@ test "a run of spaces counts as one in a region, but not in a name" with scenari
       """
   })
 }
+
+type Space = ordinary | no_break | narrow_no_break | figure | thin
+type Gap = List<Space> where 1 <= it.size <= 3
+
+table typed_space(space: Space) -> Str {
+  :ordinary        => " "
+  :no_break        => "\u{a0}"
+  :narrow_no_break => "\u{202f}"
+  :figure          => "\u{2007}"
+  :thin            => "\u{2009}"
+}
+
+// Each gap follows one of the region's words.
+fn spaced_region(gaps: [Gap; 3]) -> Text {
+  spaces = gaps.map(gap => gap.map(space => typed_space(space)).join(""))
+  "Шығыс{spaces[0]}Қазақстан{spaces[1]}облысы{spaces[2]}"
+}
+
+test "an extract is the same however its region is spaced" (cell: [Gap; 3], option: [Gap; 3])
+    with scenarios {
+  with_samples(() => {
+    plain = "Шығыс Қазақстан облысы"
+    others = "Семей:{plain},Шар:ШығысҚазақстан облысы,Абай:Шығыс-Қазақстан облысы"
+    result = run_in(spaced_region(option), "Самар:{spaced_region(cell)},{others}", "2021")
+    expect result == run_in(plain, "Самар:{plain},{others}", "2021")
+    expect section_of(result, "Region") == "Region: {plain}"
+    expect section_of(result, "Index") == """
+      Index
+      No.  Was  Latin  Name   ID  Notes
+        2    2  Samar  Самар  1   reversible
+        3    3  Semei  Семей  2   ambiguous
+      """
+  })
+}
