@@ -14,6 +14,7 @@
 8. Of the rows that fit at the next letter, the one with most letters is used. Among equals, both marks come first, then ^, then $, then neither. The rows' order makes no difference.
 9. Every listed way back converts to that very Latin.
 10. A place's row in a region's index says just what it says in the whole report.
+11. Cells that differ only in the number or kind of spaces between their words are in the same region.
 
 ## Other rules
 - A source spelling is any string of the source alphabet, in the register or not. So under a table that drops a letter, no name is reversible. The report counts apart the names for which that is the only doubt.
@@ -42,6 +43,7 @@
 - A Latin word that stands apart, as in Алматы II, is held as unmapped, and isn't called a lookalike.
 - Spaces around a name are ignored, and so are those around its Latin when it's filed. A place with no id is known by its line. An empty line is skipped, even in a register of one column.
 - The register's header decides its separator: a comma, a semicolon, a tab or a bar, whichever finds the columns name and id. With only one column, it's a comma. `--region` has no say in that.
+- Inside a region, each of Unicode's space characters counts as a space, including the narrow no-break and thin ones. A tab or a line break doesn't.
 - A blank `--region` is refused, since no place is in it. A region is printed with its accents joined and any control characters replaced, as a name is.
 - An alphabet is refused if it has a capital or a small letter of another script, such as a Latin i in the source alphabet, or a Greek ο in a Latin one.
 - An all-caps form is refused if it adds a sign or a small letter to its capital, as the remark in `Ş ş (sh)` would.

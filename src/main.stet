@@ -45,7 +45,7 @@ fn print(text: Str) {
 // Nothing is printed until every file has been read.
 fn run(options: Options) {
   source = load(options.source, alphabet_file.read_source)
-  region = options.region.map(typed => register.normalize(typed))
+  region = options.region.map(typed => register.normalize_region(typed))
   places = load(options.register, text => register.read(text, needs_regions: region is not none))
   if region is some(wanted) and not places.any(place => place.region == wanted) {
     fail Failure.bad_input("{options.register.text()}: no place is in the region \"{wanted}\"")

@@ -8,7 +8,13 @@ import ./sections { Invalid }
 pub data Place { id: Text, name: Text, region: Text? = none } where id.size > 0
 
 // Neither the spaces around a name or a region count, nor how its accents were typed.
-pub fn normalize(typed: Str) -> Text { UnicodeData.normalize(unicode.trim(typed)) }
+fn normalize(typed: Str) -> Text { UnicodeData.normalize(unicode.trim(typed)) }
+
+// Inside a region, unlike a name, a run of spaces of any kind is one ordinary space.
+pub fn normalize_region(typed: Str) -> Text {
+  words = unicode.split_where(typed, character => unicode.category(character) is :space_separator)
+  normalize(words.filter(word => not word.is_empty()).join(" "))
+}
 
 // A place that has no id is known by its line. Region columns are ignored unless they're needed.
 pub fn read(text: Str, needs_regions: Bool = false) -> List<Place> {
@@ -62,7 +68,7 @@ fn read_rows(text: Str, needs_regions: Bool) -> List<Place> {
 
     name = rows.row[name_column]
     id = if id_column is some(at) { unicode.trim(rows.row[at]) } else { "" }
-    region = if region_column is some(at) { normalize(rows.row[at]) } else { "" }
+    region = if region_column is some(at) { normalize_region(rows.row[at]) } else { "" }
     places.push(Place {
       id: if id.is_empty() { "line {rows.line}" } else { id },
       name: normalize(name),

@@ -335,6 +335,10 @@ def random_places(chance, has_groups):
     return [Place(str(n), name, ["", *REGIONS][n % 4]) for n, name in zip(ids, names)]
 
 
+def respaced(region, chance):
+    return region.replace(" ", "".join(chance.choices(" \u00a0\u202f", k=chance.randint(1, 3))))
+
+
 def write(path, lines, chance):
     typed = [unicodedata.normalize(chance.choice(["NFC", "NFD"]), line) for line in lines]
     Path(path).write_text("\n".join(typed), encoding="utf-8")
@@ -348,7 +352,8 @@ def check(chance, has_groups):
     print(source, max_ways, [table.lines() for table in tables])
 
     write("source", ["[signs]", "-", "[letters]", *(f"{c.upper()} {c}" for c in source)], chance)
-    write("register", ["id,name,region", *(",".join(place) for place in places)], chance)
+    rows = [f"{place.id},{place.name},{respaced(place.region, chance)}" for place in places]
+    write("register", ["id,name,region", *rows], chance)
     for table in tables:
         write(table.title, table.lines(), chance)
     options = ["--source", "source"] + ([] if max_ways == 5 else ["--ways", str(max_ways)])
@@ -371,7 +376,7 @@ def check(chance, has_groups):
     assert not sections
 
     region = chance.choice(REGIONS)
-    typed = unicodedata.normalize(chance.choice(["NFC", "NFD"]), f" {region} ")
+    typed = unicodedata.normalize(chance.choice(["NFC", "NFD"]), respaced(f" {region} ", chance))
     extract = subprocess.check_output([*command, "--region", typed], encoding="utf-8")
     heading, comparison, *sections = extract.removesuffix("\n").split("\n\n")
     whole_sections = report.removesuffix("\n").split("\n\n")[1:]
