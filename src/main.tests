@@ -914,3 +914,36 @@ test "an extract is the same however its region is spaced" (cell: [Gap; 3], opti
       """
   })
 }
+
+test "an extract says how many places have an unclear region" with scenarios {
+  with_samples(() => {
+    write_wide_table("a.txt")
+    places = "Өскемен:Шығыс Қазақстан,Самар:Шығыс  Қазақстан,Ақжар:Шығыс\u{a0}Қазақстан,"
+      + "Белоусы:Шығы\u{63} Қазақстан,Тараз:,Орал:Батыс Қазақстан"
+    result = run_in("Шығыс Қазақстан", places, "a.txt")
+    expect result.exit_code == 0
+    expect result.stdout == """
+      Region: Шығыс Қазақстан
+      Places with an unclear region: 2 (the first is 4)
+
+      Comparison
+      Table  Converted  Held  Merged  Reversible  Not reversible  Moved  To refile
+      a.txt          3     0       0           3               0      0          0
+
+      == a.txt ==
+
+      Index
+      No.  Was  Latin    Name     ID  Notes
+        1    1  Aqjar    Ақжар    3   reversible
+        4    4  Öskemen  Өскемен  1   reversible
+        5    5  Samar    Самар    2   reversible
+
+      Collisions: none
+
+      More than one way back: none
+
+      Held for review: none
+
+      """
+  })
+}
