@@ -1,4 +1,5 @@
 // These tests run the real main, and the real Python, on a simulated machine.
+import unicode
 import server/scenarios { CommandResult, run_command, start_command, write_file }
 import ./samples { kazakh_text, text_2017, text_2018, text_2021 }
 
@@ -945,5 +946,50 @@ test "an extract says how many places have an unclear region" with scenarios {
       Held for review: none
 
       """
+  })
+}
+
+// The Latin letters are c, z and those of II.
+table Cell          | typed: Str              | is_unclear: Bool {
+  plain             | "Шығыс"                 | false
+  accent_apart      | "Абаи\u{306}"           | false
+  latin_word        | "Алматы II"             | false
+  latin_after_sign  | "Алматы-II"             | false
+  blank             | ""                      | true
+  only_spaces       | " \u{a0}"               | true
+  lookalike         | "Шығы\u{63}"            | true
+  two_lookalikes    | "Шығы\u{63} Қа\u{7a}ақ" | true
+  unlike_any_letter | "Тара\u{7a}"            | true
+}
+
+// A place with no name is held, and one with no id is known by its line.
+data DrawnPlace { cell: Cell, has_name: Bool, has_id: Bool }
+type DrawnPlaces = List<DrawnPlace> where it.size <= 8
+
+test "every extract counts every unclear cell, and names the first" (places: DrawnPlaces)
+    with scenarios {
+  with_samples(() => {
+    var rows = "id,name,region\n0,Орал,Батыс\n", unclear_ids = List<Text>()
+    for at, place in places {
+      id = if place.has_id { "{9 - at}" } else { "" }
+      rows.add("{id},{if place.has_name { "Шу" } else { "" }},{place.cell.typed}\n")
+      if place.cell.is_unclear {
+        unclear_ids.push(if place.has_id { id } else { "line {at + 3}" })
+      }
+    }
+
+    write_file("register", rows)
+    warning = match unclear_ids.first() {
+      some(id) => "Places with an unclear region: {unclear_ids.size} (the first is {id})\n"
+      none => ""
+    }
+
+    regions = Set.of(places.map(place => copy place.cell.typed) + ["Батыс"])
+    for region in regions.filter(typed => not unicode.trim(typed).is_empty()) {
+      result = run_command("--source kazakh --region '{region}' register 2021")
+      expect result.stdout.starts_with("Region: {unicode.nfc(region)}\n{warning}\nComparison\n")
+    }
+
+    expect not run_command("--source kazakh register 2021").stdout.contains("unclear")
   })
 }
