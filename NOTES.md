@@ -15,6 +15,7 @@
 9. Every listed way back converts to that very Latin.
 10. A place's row in a region's index says just what it says in the whole report.
 11. Cells that differ only in the number or kind of spaces between their words are in the same region.
+12. Every extract counts every unclear region cell in the register.
 
 ## Other rules
 - A source spelling is any string of the source alphabet, in the register or not. So under a table that drops a letter, no name is reversible. The report counts apart the names for which that is the only doubt.

@@ -35,6 +35,10 @@ It exits with 0 when it has printed a report, whatever that says, with 2 for a m
 
 `--region TEXT` prints an extract for a regional office, under the line `Region: TEXT`. The register then needs just one column called `region`. A place is in the region if its cell is that text, apart from spaces around either and how accents were typed. Inside either, a run of ordinary or no-break spaces counts, and is printed, as one ordinary space. Spaces inside names stay as they are. Capitals count, and a blank cell is in no region. If the column is missing or repeated, or no place is in the region, it exits with 2.
 
+A cell is *unclear* if it's blank or has a lookalike, which as in a name is a Latin letter in a Cyrillic word. It's matched as it stands, so its place may reach no office. If the register has any, every extract says so under its Region line, counting the whole register's rows and giving the first one's ID:
+
+    Places with an unclear region: 2 (the first is 4)
+
 The lists and the numbers are narrowed to the region's places. *No.*, *Was* and the notes are still those of the whole register.
 
 The one exception is a collision, which is listed whole if any of its places is in the region. So an office sees what its names merge with elsewhere, and Collisions can have more rows than *Merged* counts.
@@ -104,7 +108,7 @@ The proofs start once the files have been read and accepted, and end at the cell
 ## What's only tested
 
 - Splitting the files into names and words, accepting good files, and refusing bad ones. That includes refusing a letter that's listed twice, a left side that's repeated or malformed, a dropped group or marked letter, a mistyped `(dropped)`, a missing or mistaken all-caps form, and a Latin letter in the source alphabet, which is why a lookalike is always held.
-- Reading the regions from the register and from `--region`, without the spaces around them and with one between their words, refusing a region that has no column or no place, and the line that names it.
+- Reading the regions from the register and from `--region`, without the spaces around them and with one between their words, refusing a region that has no column or no place, the line that names it, and finding and counting the unclear cells.
 - The Python code, and that it makes no difference how an accent was typed.
 - Putting the ways back under "Also reads as", with none repeated or wrongly left out, and in an order that doesn't depend on the rows'.
 - That the search for ways back is quick.

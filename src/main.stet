@@ -56,7 +56,7 @@ fn run(options: Options) {
     Report(file.text(), impact.assess(places, proposal), region)
   })
 
-  if region is some(wanted) { print("{report.region_heading(wanted)}\n") }
+  if region is some(wanted) { print("{report.region_heading(wanted, places)}\n") }
   print(report.comparison(reports))
   for each_report in reports { print("\n{each_report.details(options.ways)}") }
 }

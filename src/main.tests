@@ -509,6 +509,7 @@ test "a collision that crosses a region's border is listed whole, and no other" 
     places = "Іле:Абай,Ашат:Жамбыл,Иле:Жамбыл,Асхат:Жамбыл,Іле:,Ая/:Жамбыл,Іл/:Абай"
     expect run_in("Абай", places, "2018").stdout == """
       Region: Абай
+      Places with an unclear region: 1 (the first is 5)
 
       Comparison
       Table  Converted  Held  Merged  Reversible  Not reversible  Moved  To refile
@@ -735,6 +736,7 @@ test "a region is matched whole and by its capitals, apart from spaces around it
     expect result.exit_code == 0
     expect result.stdout == """
       Region: Алматы облысы
+      Places with an unclear region: 1 (the first is line 6)
 
       Comparison
       Table  Converted  Held  Merged  Reversible  Not reversible  Moved  To refile
@@ -991,5 +993,13 @@ test "every extract counts every unclear cell, and names the first" (places: Dra
     }
 
     expect not run_command("--source kazakh register 2021").stdout.contains("unclear")
+  })
+}
+
+test "the id of a place with an unclear region is shown as the lists would show it" with scenarios {
+  with_samples(() => {
+    write_file("register", "id,name,region\n\" 1\n\u{1b}a \",Шу,\n2,Орал,Батыс\n")
+    expect run_command("--source kazakh --region Батыс register 2021").stdout.lines()[1]
+      == "Places with an unclear region: 1 (the first is 1\u{fffd}\u{fffd}a)"
   })
 }

@@ -23,6 +23,16 @@ pub fn read(text: Str, needs_regions: Bool = false) -> List<Place> {
   }
 }
 
+// A cell that's blank or has a lookalike may be meant for a region that it doesn't match.
+pub fn with_unclear_region(places: [Place]) -> List<Place> {
+  // A register has few regions, so Python is only asked once about each.
+  var is_unclear = Map<Text, Bool>()
+  places.filter(place => {
+    region = place.region else return true
+    is_unclear.get_or_insert_by(region, () => not UnicodeData.lookalikes(region).is_empty())
+  })
+}
+
 const separators: List<csv.Separator> = [',', ';', '\t', '|']
 
 fn read_header(edit rows: csv.Reader) -> List<Text> {

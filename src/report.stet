@@ -74,7 +74,17 @@ fn Report.merged_names(self) -> Set<Text> {
   Set.of(@collisions.map(group => copy group[0].new_name()))
 }
 
-pub fn region_heading(region: Str) -> Text { "Region: {printf.replace_control_chars(region)}\n" }
+// Takes the whole register's places, since one with an unclear region could be any office's.
+pub fn region_heading(region: Str, places: [Place]) -> Text {
+  var heading = "Region: {printf.replace_control_chars(region)}\n"
+  unclear = register.with_unclear_region(places)
+  if unclear.first() is some(first) {
+    id = printf.replace_control_chars(first.id)
+    heading.add("Places with an unclear region: {unclear.size} (the first is {id})\n")
+  }
+
+  heading
+}
 
 // Sets the proposals side by side.
 pub fn comparison(reports: [Report]) -> Text {

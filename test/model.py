@@ -31,7 +31,8 @@ SPELLINGS += ["", None]  # "" drops a letter, and None gives it no row.
 FORMS = {"small": str.lower, "capitalized": str.capitalize, "all caps": str.upper}
 REACH = 5  # A row looks at up to four letters, and the character after them.
 
-REGIONS = ["Абай", "абай", "Абай 2"]
+LOOKALIKE_REGION = "Аб\N{LATIN SMALL LETTER A}й"
+REGIONS = ["Абай", "абай", "Абай 2", LOOKALIKE_REGION]
 
 Place = namedtuple("Place", "id name region")
 
@@ -332,7 +333,7 @@ def random_places(chance, has_groups):
     names += names_from([" ", *CHARACTERS]) + names_from([" ", *CHARACTERS, *MISTAKES])
     chance.shuffle(names)
     ids = chance.sample(range(len(names)), len(names))
-    return [Place(str(n), name, ["", *REGIONS][n % 4]) for n, name in zip(ids, names)]
+    return [Place(str(n), name, ["", *REGIONS][n % 5]) for n, name in zip(ids, names)]
 
 
 def respaced(region, chance):
@@ -380,7 +381,9 @@ def check(chance, has_groups):
     extract = subprocess.check_output([*command, "--region", typed], encoding="utf-8")
     heading, comparison, *sections = extract.removesuffix("\n").split("\n\n")
     whole_sections = report.removesuffix("\n").split("\n\n")[1:]
-    assert heading == f"Region: {region}" and len(sections) == len(whole_sections)
+    unclear = [place.id for place in places if place.region in ["", LOOKALIKE_REGION]]
+    warning = f"Places with an unclear region: {len(unclear)} (the first is {unclear[0]})"
+    assert heading == f"Region: {region}\n{warning}" and len(sections) == len(whole_sections)
     lines = comparison.split("\n")[2:]
     assert lines[len(tables) :] == [f.note_on_dropped(region) for f in findings if f.dropped], lines
     for at, found in enumerate(findings):
