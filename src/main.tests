@@ -1003,3 +1003,45 @@ test "the id of a place with an unclear region is shown as the lists would show 
       == "Places with an unclear region: 1 (the first is 1\u{fffd}\u{fffd}a)"
   })
 }
+
+test "a small letter is refused as an all-caps form, though it isn't listed" with scenarios {
+  with_samples(() => {
+    write_wide_table("a.txt", letters: wide_letters.replace("Ñ ñ", "Ñ ñ ŋ"))
+    expect run_on("ЖАҢАӨЗЕН", "a.txt") == refusal("a.txt:14: ŋ isn't an all-caps form of Ñ")
+    write_file("b.txt", text_2021.replace("Ş ş", "Ş ş x"))
+    expect run_on("ШУ", "b.txt") == refusal("b.txt:28: x isn't an all-caps form of Ş")
+  })
+}
+
+test "unlisted capitals, a capital's own small letters and other words are allowed" with scenarios {
+  with_samples(() => {
+    letters = wide_letters.replace("Ñ ñ", "Ñ ñ Ŋ") + ", Sh sh Sh"
+    write_wide_table("a.txt", "ш sh, сх s-h, ь none", letters)
+    result = run_on("ЖАҢАӨЗЕН,Жаңаөзен,Асхат,Тоболь,ШУ", "a.txt")
+    expect result.exit_code == 0
+    expect result.stdout == """
+      Comparison
+      Table  Converted  Held  Merged  Reversible  Not reversible  Moved  To refile
+      a.txt          5     0       0           4               1      0          0
+
+      == a.txt ==
+
+      Index
+      No.  Was  Latin      Name      ID  Notes
+        1    1  As-hat     Асхат     3   reversible
+        2    2  JAŊAÖZEN   ЖАҢАӨЗЕН  1   reversible
+        3    3  Jañaözen   Жаңаөзен  2   reversible
+        4    4  Tobolnone  Тоболь    4   ambiguous
+        5    5  ShU        ШУ        5   reversible
+
+      Collisions: none
+
+      More than one way back
+      Latin      Name    ID  Also reads as
+      Tobolnone  Тоболь  4   Тоболноне
+
+      Held for review: none
+
+      """
+  })
+}
