@@ -1,5 +1,6 @@
 // Reads a file's letter order and capitalization pairs.
-import ./alphabet { Alphabet, Letter }
+import unicode
+import ./alphabet { Alphabet, Forms, Letter }
 import ./characters { Kind, UnicodeData }
 import ./sections { Invalid, Row }
 
@@ -110,11 +111,21 @@ pub fn read_source(text: Str) -> Source {
   Source { signs, letters }
 }
 
+// Whether it's given or follows from the pairs, an all-caps form has no small letter that its
+// capital lacks.
+spec fn adds_no_small_letter(forms: Forms) -> Bool {
+  every character in forms.all_caps.char_list() {
+    if unicode.is_lower(character) { forms.capitalized.contains("{character}") }
+  }
+}
+
 // The source's signs come first. If one is a letter here, it's filed where this alphabet puts it.
 pub spec fn is_latin_of(alphabet: Alphabet, rows: [Row], source: Source) -> Bool {
   letters = alphabet.letters.last_items(rows.filter(row => row.section is :letters).size)
   signs = source.signs.filter(sign => not letters.any(letter => letter.small == sign.small))
-  are_letters_of(letters, rows) and alphabet.letters == signs + letters
+  are_letters_of(letters, rows)
+    and alphabet.letters == signs + letters
+    and every forms in alphabet.written.last_items(letters.size) { adds_no_small_letter(forms) }
 }
 
 pub fn read_latin(rows: [Row], source: Source) -> Alphabet {
