@@ -16,6 +16,7 @@
 10. A place's row in a region's index says just what it says in the whole report.
 11. Cells that differ only in the number or kind of spaces between their words are in the same region.
 12. Every extract counts every unclear region cell in the register.
+13. An accepted all-caps form never has a small letter that its capital lacks.
 
 ## Other rules
 - A source spelling is any string of the source alphabet, in the register or not. So under a table that drops a letter, no name is reversible. The report counts apart the names for which that is the only doubt.
@@ -47,5 +48,6 @@
 - Inside a region, each of Unicode's space characters counts as a space, including the narrow no-break and thin ones. A tab or a line break doesn't.
 - A blank `--region` is refused, since no place is in it. A region is printed with its accents joined and any control characters replaced, as a name is.
 - An alphabet is refused if it has a capital or a small letter of another script, such as a Latin i in the source alphabet, or a Greek ο in a Latin one.
-- An all-caps form is refused if it adds a sign or a small letter to its capital, as the remark in `Ş ş (sh)` would.
+- An all-caps form is refused if it adds a sign or a small letter to its capital, as the remark in `Ş ş (sh)` would. A letter is small if Unicode or the alphabet's pairs say so, and ǅ counts as having one.
+- Rule 13 also holds for a form that follows from the pairs. Beside `Ch c`, the row `Sc sc` would give SCh, so it needs its own form.
 - A table is refused if a left side repeats an earlier one, marks included, or isn't one to four small source letters with perhaps ^ before them and $ after, or if it drops a group or a marked letter.

@@ -86,7 +86,7 @@ A name is converted from left to right. Of the rows that fit at the next letter,
 
 A group fits when it's small (ия gives ia), when only its first letter is a capital and no capital is beside it (Ия gives İa), or when it's all capitals and no small letter is beside it (ИЯ gives İA).
 
-A letter with no capital stands alone on its line. A digraph only needs its all-caps form, such as `SH`, if the other pairs don't give it, and the table is then refused without it.
+A letter with no capital stands alone on its line. A digraph only needs its all-caps form, such as `SH`, if the other pairs don't give it, and the table is then refused without it. A form can't have a small letter that its capital lacks, whether or not the alphabet lists that letter. So `Ñ ñ ŋ` is refused, but `Ñ ñ Ŋ` and `Sh sh Sh` are allowed.
 
 ## What's proved
 
@@ -99,6 +99,7 @@ The proofs start once the files have been read and accepted, and end at the cell
 - **The table.** Each alphabet has its file's letters and pairs, in the file's order. Signs are kept as they are. Each row is applied in its small, capitalized and all-caps forms, with its `^` and `$`, and there are no other spellings.
 - **Which row.** Wherever a row fits, one is used, and it's one with the most letters. Among equals, both marks come first, then `^`, then `$`, then neither. That holds for any order of the rows.
 - **Capitals.** A small letter is spelled as its row says, and its capital by the supplied pairs. Ш is SH if a capital follows it, or if one comes before it and no small letter follows. Otherwise it's Sh. A group only fits in the three ways that are given under "The files".
+- **All-caps forms.** In a table that's accepted, no letter's all-caps form has a character that Unicode calls lowercase and that its capital lacks. That holds whether the form was given or follows from the pairs. That good forms are accepted is only tested.
 - **Order.** The old index follows the source alphabet, and the new one the table's. A name is filed by its own letters, apart from spaces around it, taking the longest that fits. Names that tie keep their order from the register in the old index, and from the old index in the new one. *No.* and *Was* are a name's positions in the two.
 - **Filing.** Every converted name can be filed in both indexes, so none can stop the report by having no place in the order.
 - **Refiling.** The names that aren't marked "refile" are still in their old order, and no fewer marks would do. An extract shows these same marks, though an index of just its places might need fewer.
@@ -107,7 +108,7 @@ The proofs start once the files have been read and accepted, and end at the cell
 
 ## What's only tested
 
-- Splitting the files into names and words, accepting good files, and refusing bad ones. That includes refusing a letter that's listed twice, a left side that's repeated or malformed, a dropped group or marked letter, a mistyped `(dropped)`, a missing or mistaken all-caps form, and a Latin letter in the source alphabet, which is why a lookalike is always held.
+- Splitting the files into names and words, accepting good files, and refusing bad ones. That includes refusing a letter that's listed twice, a left side that's repeated or malformed, a dropped group or marked letter, a mistyped `(dropped)`, an all-caps form that's missing or has some other mistake, and a Latin letter in the source alphabet, which is why a lookalike is always held.
 - Reading the regions from the register and from `--region`, without the spaces around them and with one between their words, refusing a region that has no column or no place, the line that names it, and finding and counting the unclear cells.
 - The Python code, and that it makes no difference how an accent was typed.
 - Putting the ways back under "Also reads as", with none repeated or wrongly left out, and in an order that doesn't depend on the rows'.

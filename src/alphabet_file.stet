@@ -1,6 +1,6 @@
 // Reads a file's letter order and capitalization pairs.
 import unicode
-import ./alphabet { Alphabet, Forms, Letter }
+import ./alphabet { Alphabet, Letter }
 import ./characters { Kind, UnicodeData }
 import ./sections { Invalid, Row }
 
@@ -113,9 +113,9 @@ pub fn read_source(text: Str) -> Source {
 
 // Whether it's given or follows from the pairs, an all-caps form has no small letter that its
 // capital lacks.
-spec fn adds_no_small_letter(forms: Forms) -> Bool {
-  every character in forms.all_caps.char_list() {
-    if unicode.is_lower(character) { forms.capitalized.contains("{character}") }
+spec fn adds_no_small_letter(all_caps: Str, capital: Str) -> Bool {
+  every character in all_caps.char_list() {
+    if unicode.is_lower(character) { capital.contains("{character}") }
   }
 }
 
@@ -125,28 +125,44 @@ pub spec fn is_latin_of(alphabet: Alphabet, rows: [Row], source: Source) -> Bool
   signs = source.signs.filter(sign => not letters.any(letter => letter.small == sign.small))
   are_letters_of(letters, rows)
     and alphabet.letters == signs + letters
-    and every forms in alphabet.written.last_items(letters.size) { adds_no_small_letter(forms) }
+    and every forms in alphabet.written.last_items(letters.size) {
+      adds_no_small_letter(forms.all_caps, forms.capitalized)
+    }
 }
 
 pub fn read_latin(rows: [Row], source: Source) -> Alphabet {
   claim if succeeds { is_latin_of(result, rows, source) }
 
   letters = read_letters(rows, :latin_letter)
+  signs = source.signs.filter(sign => not letters.any(letter => letter.small == sign.small))
+  alphabet = Alphabet(signs + letters)
+  written = alphabet.written.last_items(letters.size)
   for at, row in rows.filter(row => row.section is :letters) {
-    if all_caps_mistake(letters[at], letters) is some(message) { fail row.invalid(message) }
+    invariant every forms in written[..at] {
+      adds_no_small_letter(forms.all_caps, forms.capitalized)
+    }
+
+    mistake = all_caps_mistake(letters[at], written[at].all_caps, letters)
+    prove written[at].capitalized == letters[at].capital
+    if mistake is some(message) { fail row.invalid(message) }
   }
 
-  signs = source.signs.filter(sign => not letters.any(letter => letter.small == sign.small))
-  Alphabet(signs + letters)
+  alphabet
 }
 
 // Either the row or the other pairs have to say how a letter is written among capitals.
-fn all_caps_mistake(letter: Letter, letters: [Letter]) -> Text? {
-  if letter.all_caps is some(given) {
-    is_valid = given.char_list().all(
-      character => letter.capital.contains("{character}") or may_be_capital(character, letters)
-    )
-    return if is_valid { none } else { "{given} isn't an all-caps form of {letter.capital}" }
+fn all_caps_mistake(letter: Letter, form: Str, letters: [Letter]) -> Text? {
+  claim if result is none { adds_no_small_letter(form, letter.capital) }
+
+  added = form.char_list().filter(character => not letter.capital.contains("{character}"))
+  adds_small = added.any(character => has_small_letter(character))
+  if letter.all_caps is not none {
+    is_valid = not adds_small and added.all(character => may_be_capital(character, letters))
+    return if is_valid { none } else { "{form} isn't an all-caps form of {letter.capital}" }
+  }
+
+  if adds_small {
+    return "{letter.capital} needs its all-caps form, since the pairs give {form}"
   }
 
   if not letter.has_capital() { return none }
@@ -159,7 +175,12 @@ fn all_caps_mistake(letter: Letter, letters: [Letter]) -> Text? {
   "{letter.capital} needs its all-caps form, since no pair gives the capital of {unpaired}"
 }
 
-// A character is known to be small if some letter has it, and that letter's capital doesn't.
+// A titlecase character, such as ǅ, is a capital and a small letter in one.
+fn has_small_letter(character: Char) -> Bool {
+  unicode.is_lower(character) or unicode.category(character) is :titlecase_letter
+}
+
+// A character is also small if some letter has it, and that letter's capital doesn't.
 fn may_be_capital(character: Char, letters: [Letter]) -> Bool {
   alone = "{character}"
   UnicodeData.look_up(character).kind is :latin | :mark
