@@ -17,6 +17,7 @@
 11. Cells that differ only in the number or kind of spaces between their words are in the same region.
 12. Every extract counts every unclear region cell in the register.
 13. An accepted all-caps form never has a small letter that its capital lacks.
+14. Every number in the Comparison stands under its own heading.
 
 ## Other rules
 - A source spelling is any string of the source alphabet, in the register or not. So under a table that drops a letter, no name is reversible. The report counts apart the names for which that is the only doubt.

@@ -29,6 +29,8 @@ For each table there follow its index, its collisions, its spellings with more t
 | ambiguous | The Latin letters can be read back in several ways. |
 | could hide a letter | They have one reading, but a letter that the table drops could have stood anywhere. |
 
+The Comparison's Table column fits its longest path, however long. In the other lists, a cell that's wider than 48 is printed whole, and pushes the rest of its own row along.
+
 It exits with 0 when it has printed a report, whatever that says, with 2 for a mistake in a file or an option, and with 3 if the report couldn't be written. If its reader stops early, as `head` does, it ends quietly with 141.
 
 ## One region's part

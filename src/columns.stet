@@ -3,10 +3,11 @@
 import printf
 import unicode { Align }
 
-// A cell that's wider than this is printed whole, and pushes the rest of its own row along.
+// A cell that's wider than this is printed whole, and pushes the rest of its own row along, unless
+// its column has to fit every cell.
 const widest_column = 48
 
-pub data Column { heading: Text, align: Align }
+pub data Column { heading: Text, align: Align, fits_every_cell: Bool = false }
 
 pub fn left(heading: Str) -> Column { Column { heading, align: :left } }
 pub fn right(heading: Str) -> Column { Column { heading, align: :right } }
@@ -18,7 +19,9 @@ pub fn format(columns: [Column], take rows: List<List<Text>>) -> Text {
     for at, edit cell in row {
       cell = printf.replace_control_chars(cell)
       width = unicode.display_width(cell)
-      if width <= widest_column { widths[at] = max(widths[at], width) }
+      if width <= widest_column or columns[at].fits_every_cell {
+        widths[at] = max(widths[at], width)
+      }
     }
   }
 

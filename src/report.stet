@@ -89,7 +89,7 @@ pub fn region_heading(region: Str, places: [Place]) -> Text {
 // Sets the proposals side by side.
 pub fn comparison(reports: [Report]) -> Text {
   layout = [
-    left("Table"),
+    Column { ..left("Table"), fits_every_cell: true },
     right("Converted"),
     right("Held"),
     right("Merged"),
