@@ -1096,3 +1096,39 @@ test "the Comparison's Table column fits a long path" with scenarios {
       """
   })
 }
+
+test "a way back that needs a dropped letter is only said to be possible" with scenarios {
+  with_samples(() => {
+    write_wide_table("a.txt", "х h, ш sh, сх s-h, ^шу$ chw, ъ (dropped), ь (dropped)")
+    result = run_on("Шу,Ашат,Асьхат", "a.txt")
+    expect result.exit_code == 0
+    expect result.stdout == """
+      Comparison
+      Table  Converted  Held  Merged  Reversible  Not reversible  Moved  To refile
+      a.txt          3     0       2           0               3      0          0
+      a.txt drops ъ and ь, so no name is reversible. For 2 names, that is the only doubt.
+
+      == a.txt ==
+
+      Index
+      No.  Was  Latin  Name    ID  Notes
+        1    1  Ashat  Асьхат  3   loses a letter, merges
+        2    2  Ashat  Ашат    2   could hide a letter, merges
+        3    3  Chw    Шу      1   could hide a letter
+
+      Collisions
+      Latin  Name    ID
+      Ashat  Асьхат  3
+             Ашат    2
+
+      More than one way back
+      Latin  Name    ID  Also reads as
+      Ashat  Асьхат  3   Ашат
+      Ashat  Ашат    2   perhaps another spelling with ъ or ь
+      Chw    Шу      1   perhaps another spelling with ъ or ь
+
+      Held for review: none
+
+      """
+  })
+}
