@@ -48,3 +48,23 @@ test "every number in the Comparison stands under its heading, whatever the path
     expect right_edges(lines[at + 2], report.totals()[1..]) == right_edges(lines[1], headings)
   }
 }
+
+test "whatever is under Also reads as gives that Latin, unless it says perhaps" {
+  rows = [each("", "^шу$ chý"), each("", "сх s-h\nсһ s-h"), each("", "^с z\nьу ý")]
+  proposal = proposed(text_2018 + rows.join("\n"))
+  letters: List<Text> = ["", "ш", "у", "с", "х", "ь"]
+  names = ["Ш", "С", "Ь"].flat_map(first => {
+    letters.flat_map(second => letters.map(third => "{first}{second}{third}"))
+  })
+
+  report = Report("2018", impact.assess(places_named(names.join(" ")), proposal))
+  doubted = report.ways_back_rows(1000)
+  expect doubted.size == names.size
+  for row in doubted {
+    [latin, name, _, others] = row else panic("a row has four cells")
+    if others.starts_with("perhaps ") { continue }
+    for other in others.split_text(" | ") {
+      expect other != name and proposal.table.convert(other.char_list()) == latin
+    }
+  }
+}
