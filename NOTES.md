@@ -34,7 +34,7 @@
 - A name only "loses a letter" if a (dropped) row was used for it.
 - The way back follows the same rules. If Ш is Sh, then SHU can be ШУ, but SH alone can't be Ш.
 - Capitals are part of a source spelling. If Ь and ь both become an apostrophe, a name with either is ambiguous.
-- The listed ways back only leave out those for which a (dropped) row is used. If there are no others, the row says "the same, with ь added".
+- The listed ways back only leave out those for which a (dropped) row is used.
 - Ways back are listed by the rows that they use, from the left: in the order of rule 8, and then in the source alphabet's, with small letters before capitals.
 - Places that already have the same name aren't a collision, but they're all listed if a different name joins them.
 - Names that lose all their letters collide under the label (blank).

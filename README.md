@@ -29,6 +29,8 @@ For each table there follow its index, its collisions, its spellings with more t
 | ambiguous | The Latin letters can be read back in several ways. |
 | could hide a letter | They have one reading, but a letter that the table drops could have stood anywhere. |
 
+Ways back that need a (dropped) row aren't listed. If a name has no others, its row says "perhaps another spelling with ъ or ь", naming the letters that the table drops.
+
 The Comparison's Table column fits its longest path, however long. In the other lists, a cell that's wider than 48 is printed whole, and pushes the rest of its own row along.
 
 It exits with 0 when it has printed a report, whatever that says, with 2 for a mistake in a file or an option, and with 3 if the report couldn't be written. If its reader stops early, as `head` does, it ends quietly with 141.
@@ -95,7 +97,7 @@ A letter with no capital stands alone on its line. A digraph only needs its all-
 The proofs start once the files have been read and accepted, and end at the cells of the report's rows. They assume that Stet's library, such as its sort, does what it says. The points below describe the whole report, and the last says what `--region` keeps of it.
 
 - **Reversible.** If a row of the index says "reversible", no other source spelling converts to that row's Latin, whether or not it's in the register. Where the table drops nothing, every name with just one source spelling is called reversible. Every other converted name has one row under "More than one way back".
-- **Ways back.** Each way back that's found converts to exactly the Latin that it was found for, capitals included. The search finds every such spelling that uses no (dropped) row, once each, until it has as many as it was asked for. It can't run forever, and neither it nor listing what it finds can panic. The words "the same, with ь added" aren't a result of the search, and can be untrue where a row such as `^шу$` spells the whole name.
+- **Ways back.** Each way back that's found converts to exactly the Latin that it was found for, capitals included. The search finds every such spelling that uses no (dropped) row, once each, until it has as many as it was asked for. It can't run forever, and neither it nor listing what it finds can panic. Spellings that use a (dropped) row aren't searched for.
 - **Collisions.** Distinct names with the same Latin, apart from spaces around it, are in consecutive rows under one label, with every place that has that Latin. No group or place is listed twice, and nothing else is listed. Just those places are marked "merges".
 - **Held names.** A name is held exactly when it's blank or conversion reaches a character where no row fits, and is then listed once under "Held for review". Every other row of the register is in the index once, with its own id and Latin.
 - **The table.** Each alphabet has its file's letters and pairs, in the file's order. Signs are kept as they are. Each row is applied in its small, capitalized and all-caps forms, with its `^` and `$`, and there are no other spellings.

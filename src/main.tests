@@ -167,7 +167,7 @@ test "a dropped letter gives every name another way back" with scenarios {
     expect section_of(run_on("Орал,Ульба", "2018"), "More") == """
       More than one way back
       Latin  Name   ID  Also reads as
-      Oral   Орал   1   the same, with ъ or ь added
+      Oral   Орал   1   perhaps another spelling with ъ or ь
       Ýlba   Ульба  2   Улба
       """
   })
@@ -179,8 +179,8 @@ test "a spelling that only a dropped letter leads to still has a way back" with 
     expect section_of(run_on("ЧЬ,Ь", "2018"), "More") == """
       More than one way back
       Latin  Name  ID  Also reads as
-             Ь     2   the same, with ъ or ь added
-      CH     ЧЬ    1   the same, with ъ or ь added
+             Ь     2   perhaps another spelling with ъ or ь
+      CH     ЧЬ    1   perhaps another spelling with ъ or ь
       """
   })
 }
@@ -434,8 +434,8 @@ test "a group can map a letter that's dropped or unmapped alone" with scenarios 
 
       More than one way back
       Latin    Name     ID  Also reads as
-      Qialy    Қиялы    3   the same, with ъ or ь added
-      Podiezd  Подъезд  1   the same, with ъ or ь added
+      Qialy    Қиялы    3   perhaps another spelling with ъ or ь
+      Podiezd  Подъезд  1   perhaps another spelling with ъ or ь
       Tobol    Тоболь   2   Тобол
 
       Held for review
@@ -665,8 +665,8 @@ test "each table's numbers count just the region's places" with scenarios {
 
       More than one way back
       Latin    Name     ID  Also reads as
-      Baiat    Баят     2   the same, with ь added
-      Bestöbe  Бестөбе  4   the same, with ь added
+      Baiat    Баят     2   perhaps another spelling with ь
+      Bestöbe  Бестөбе  4   perhaps another spelling with ь
       Tobol    Тоболь   1   Тобол
 
       Held for review: none

@@ -327,7 +327,7 @@ fn Report.ways_back_rows(self, max_ways: WayCount) -> List<List<Text>> {
 
     entry = @impact.entries[was]
     if entry.reversibility is :reversible or not @covers(entry.place) { continue }
-    others = @other_ways_back(entry, max_ways) else "the same, with {dropped} added"
+    others = @other_ways_back(entry, max_ways) else "perhaps another spelling with {dropped}"
     rows.push([entry.latin, entry.place.name, entry.place.id, others])
   }
 

@@ -263,7 +263,7 @@ class Findings:
             ways = self.table.ways_back(self.latin[place]) - {place.name}
             others = {way.rstrip() for way in ways} - {""}
             if not others:
-                assert row[3] == f"the same, with {' or '.join(self.dropped)} added", row
+                assert row[3] == f"perhaps another spelling with {' or '.join(self.dropped)}", row
                 continue
             listed = [way.rstrip() for way in row[3].split(" | ")]
             if len(others) > max_ways:
