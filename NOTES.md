@@ -1,11 +1,11 @@
 # Notes
 
 ## Open questions
-- **What does a region's report show of a collision that crosses its border?** Narrowing that list to the region's places would part names that become identical, against rule 2. So a collision that has any of the region's places is listed whole, and one that has none is left out. The other regions' places aren't marked as such, and are in no other list or count. The alternatives are to mark them, or to leave out those whose name the region has too.
+- **Should other slips make a region's cell unclear?** Only a blank or a lookalike does. A cell with a tab or a line break between its words, an invisible character such as U+200B, a small first letter or a misspelling is a region of its own. Its place is left out of the extract that it was meant for, with no warning.
 
 ## Rules that must always hold
 1. A name is called reversible only when exactly one source spelling produces it. Where the table drops nothing, every such name is.
-2. Distinct names that become identical are always reported together. A region's report lists each collision of its places whole, wherever the others are.
+2. Distinct names that become identical are always reported together. A region's report lists each collision of its places whole, wherever the others are, and doesn't mark the outside places.
 3. An unmapped letter, which is one that conversion reaches where no row fits, holds the name for review. So does a Latin lookalike.
 4. Capitalization follows the supplied pairs, including for dotted and dotless letters.
 5. An index follows the supplied letter order.

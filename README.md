@@ -45,7 +45,7 @@ A cell is *unclear* if it's blank or has a lookalike, which as in a name is a La
 
 The lists and the numbers are narrowed to the region's places. *No.*, *Was* and the notes are still those of the whole register.
 
-The one exception is a collision, which is listed whole if any of its places is in the region. So an office sees what its names merge with elsewhere, and Collisions can have more rows than *Merged* counts.
+The one exception is a collision, which is listed whole if any of its places is in the region, with the outside places unmarked. So an office sees what its names merge with elsewhere, and Collisions can have more rows than *Merged* counts.
 
 ## The files
 
