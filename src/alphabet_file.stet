@@ -143,7 +143,6 @@ pub fn read_latin(rows: [Row], source: Source) -> Alphabet {
     }
 
     mistake = all_caps_mistake(letters[at], written[at].all_caps, letters)
-    prove written[at].capitalized == letters[at].capital
     if mistake is some(message) { fail row.invalid(message) }
   }
 

@@ -132,6 +132,8 @@ fn sort_by_name(edit entries: List<Entry>, source: Alphabet) {
     unsorted,
     (a, b) => source.filing(a.place.name) < source.filing(b.place.name),
   )
+
+  // The sort is stable, so entries that tie are in the order that they came in.
   prove every j in 0..entries.size {
     every i in 0..j {
       if source.filing(entries[i].place.name) == source.filing(entries[j].place.name) {
