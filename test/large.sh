@@ -31,6 +31,18 @@ END
 test "$(awk 'NR == 5 { print $(NF - 6), $(NF - 5), $(NF - 4) }' report)" = "6859 1141 6859"
 test "$(sed -n '/^Collisions/,/^More/p' report | grep -c ауылы)" = 13718
 
+# Again with untidy cells. The 8,000 in Ә are blank, and those in Б have a Latin o.
+python3 -X utf8 - > untidy.csv <<'END'
+print("name,region")
+for at, name in enumerate(open("many.csv").read().splitlines()[1:]):
+    spaces = [" ", "  ", "\u00a0"][at % 3]
+    cell = {"Ә": "", "Б": "Б \u006fблысы"}.get(name[0], f"{name[0]}{spaces}облысы")
+    print(f"{name},{cell}")
+END
+"$PROGRAM" --source "$samples/kazakh.txt" --region "И облысы" untidy.csv "$samples/2021.txt" > report
+test "$(sed -n 2p report)" = "Places with an unclear region: 16000 (the first is line 8002)"
+test "$(awk 'NR == 6 { print $(NF - 6), $(NF - 5), $(NF - 4) }' report)" = "6859 1141 6859"
+
 python3 -X utf8 -c 'print("name\n" + "ший" * 60000)' > long.csv
 test "$(totals long.csv)" = "1 0 0"
 grep -q '| and more$' report
