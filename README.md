@@ -29,6 +29,8 @@ For each table there follow its index, its collisions, its spellings with more t
 | ambiguous | The Latin letters can be read back in several ways. |
 | could hide a letter | They have one reading, but a letter that the table drops could have stood anywhere. |
 
+Any string of the source alphabet counts as a spelling, whether or not it's in the register. So under a table that drops a letter no name is reversible, and the Comparison says for how many names that is the only doubt.
+
 Ways back that need a (dropped) row aren't listed. If a name has no others, its row says "perhaps another spelling with ъ or ь", naming the letters that the table drops.
 
 The Comparison's Table column fits its longest path, however long. In the other lists, a cell that's wider than 48 is printed whole, and pushes the rest of its own row along.
@@ -88,9 +90,16 @@ Only `(dropped)` drops a letter. A table is refused if any other spelling has a 
 
 A name is converted from left to right. Of the rows that fit at the next letter, the one with most letters is used. Among equals, both marks come first, then `^`, then `$`, then neither. The rows' order doesn't matter. If no row fits, the letter is unmapped, and the name is held.
 
+Under a row for one letter, marked or not, Ш is SH if a capital follows it, or if one comes before it and no small letter follows. Otherwise it's Sh, even as an initial in Ш. УӘЛИХАНОВ.
+
 A group fits when it's small (ия gives ia), when only its first letter is a capital and no capital is beside it (Ия gives İa), or when it's all capitals and no small letter is beside it (ИЯ gives İA).
 
 A letter with no capital stands alone on its line. A digraph only needs its all-caps form, such as `SH`, if the other pairs don't give it, and the table is then refused without it. A form can't have a small letter that its capital lacks, whether or not the alphabet lists that letter. So `Ñ ñ ŋ` is refused, but `Ñ ñ Ŋ` and `Sh sh Sh` are allowed.
+
+## Limits
+
+- A region cell with a tab, an invisible character, a small first letter or a misspelling is a region of its own, and isn't counted as unclear. Its place is left out of the extract that it was meant for, with no warning.
+- In a register that was edited by hand, two bare ditto marks (`"`) are valid CSV for one cell, and hide the rows that it takes in. Under `id,name,remark`, the lines `1,Абай,"` and `2,Шу,"` are one place with a remark of two lines, so Шу is nowhere in the report. A spreadsheet quotes such marks when it saves them, and hides nothing.
 
 ## What's proved
 
