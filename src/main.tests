@@ -66,6 +66,39 @@ test "a held name is listed with each of its reasons, and isn't in the index" wi
   })
 }
 
+test "the other names are still reported when some are held" with scenarios {
+  with_samples(() => {
+    write_wide_table("a.txt")
+    result = run_on("\u{41}лматы,Тара\u{7a},Алматы II,,Ес\u{69}ль,Орал", "a.txt")
+    expect result.exit_code == 0
+    expect result.stdout == """
+      Comparison
+      Table  Converted  Held  Merged  Reversible  Not reversible  Moved  To refile
+      a.txt          1     5       0           1               0      0          0
+
+      == a.txt ==
+
+      Index
+      No.  Was  Latin  Name  ID  Notes
+        1    1  Oral   Орал  6   reversible
+
+      Collisions: none
+
+      More than one way back: none
+
+      Held for review
+      Name       ID  Reason
+      Aлматы     1   lookalike A (U+0041 LATIN CAPITAL LETTER A), perhaps for the Cyrillic А
+      Тараz      2   z (U+007A LATIN SMALL LETTER Z) in a Cyrillic word
+      Алматы II  3   unmapped I (U+0049 LATIN CAPITAL LETTER I)
+                 4   the name is blank
+      Есiль      5   lookalike i (U+0069 LATIN SMALL LETTER I), perhaps for the Cyrillic і
+                     unmapped ь (U+044C CYRILLIC SMALL LETTER SOFT SIGN)
+
+      """
+  })
+}
+
 test "a letter that Kazakh doesn't have isn't suggested" with scenarios {
   with_samples(() => {
     expect section_of(run_on("Ақт\u{f6}бе", "2021"), "Held")
@@ -128,6 +161,70 @@ test "a space that a dropped word leaves doesn't move a name" with scenarios {
   })
 }
 
+test "places that already share a name don't merge" with scenarios {
+  with_samples(() => {
+    write_wide_table("a.txt", "й i")
+    result = run_on("Абай,Абай,Ақтөбе", "a.txt")
+    expect result.exit_code == 0
+    expect result.stdout == """
+      Comparison
+      Table  Converted  Held  Merged  Reversible  Not reversible  Moved  To refile
+      a.txt          3     0       0           3               0      0          0
+
+      == a.txt ==
+
+      Index
+      No.  Was  Latin   Name    ID  Notes
+        1    1  Abai    Абай    1   reversible
+        2    2  Abai    Абай    2   reversible
+        3    3  Aqtöbe  Ақтөбе  3   reversible
+
+      Collisions: none
+
+      More than one way back: none
+
+      Held for review: none
+
+      """
+  })
+}
+
+test "names that lose all their letters merge under (blank)" with scenarios {
+  with_samples(() => {
+    write_wide_table("a.txt", "ь (dropped), ъ (dropped)")
+    result = run_on("Ь,Ъ,Ақсу", "a.txt")
+    expect result.exit_code == 0
+    expect result.stdout == """
+      Comparison
+      Table  Converted  Held  Merged  Reversible  Not reversible  Moved  To refile
+      a.txt          3     0       2           0               3      3          1
+      a.txt drops ъ and ь, so no name is reversible. For 1 name, that is the only doubt.
+
+      == a.txt ==
+
+      Index
+      No.  Was  Latin  Name  ID  Notes
+        1    2         Ъ     2   loses a letter, merges
+        2    3         Ь     1   loses a letter, merges
+        3    1  Aqsu   Ақсу  3   could hide a letter, refile
+
+      Collisions
+      Latin    Name  ID
+      (blank)  Ъ     2
+               Ь     1
+
+      More than one way back
+      Latin  Name  ID  Also reads as
+             Ъ     2   perhaps another spelling with ъ or ь
+             Ь     1   perhaps another spelling with ъ or ь
+      Aqsu   Ақсу  3   perhaps another spelling with ъ or ь
+
+      Held for review: none
+
+      """
+  })
+}
+
 test "one name with its accent typed in two ways isn't a collision" with scenarios {
   with_samples(() => {
     expect section_of(run_on("Абай,Абаи\u{306}", "2021"), "Collisions") == "Collisions: none"
@@ -146,6 +243,37 @@ test "other ways back are listed, and a list that's cut short says so" with scen
       .ends_with("  Хантаи | Һантаи | and more")
     expect section_of(run_on("Һантай", "2021 --ways 1"), "More").ends_with("  Хантаи | and more")
     expect run_on("Абай", "2021 --ways 0").exit_code == 2
+  })
+}
+
+test "--ways cuts a long list short, and leaves one that just fits" with scenarios {
+  with_samples(() => {
+    write_table("a.txt", wide_letters, "{wide_spellings}, й i, и i, һ h, х h".replace("і ı", "і i"))
+    result = run_on("Хантай,Абай,Ақсу", "--ways 2 a.txt")
+    expect result.exit_code == 0
+    expect result.stdout == """
+      Comparison
+      Table  Converted  Held  Merged  Reversible  Not reversible  Moved  To refile
+      a.txt          3     0       0           1               2      0          0
+
+      == a.txt ==
+
+      Index
+      No.  Was  Latin   Name    ID  Notes
+        1    1  Abai    Абай    2   ambiguous
+        2    2  Aqsu    Ақсу    3   reversible
+        3    3  Hantai  Хантай  1   ambiguous
+
+      Collisions: none
+
+      More than one way back
+      Latin   Name    ID  Also reads as
+      Abai    Абай    2   Абаи | Абаі
+      Hantai  Хантай  1   Хантаи | Хантаі | and more
+
+      Held for review: none
+
+      """
   })
 }
 
@@ -208,6 +336,31 @@ test "a register with no names has a report with nothing in it" with scenarios {
       2021           0     0       0           0               0      0          0
 
       == 2021 ==
+
+      Index: none
+
+      Collisions: none
+
+      More than one way back: none
+
+      Held for review: none
+
+      """
+  })
+}
+
+test "a register with just its id and name headings has an empty report" with scenarios {
+  with_samples(() => {
+    write_wide_table("a.txt")
+    write_file("register", "id,name\n")
+    result = run_command("--source kazakh register a.txt")
+    expect result.exit_code == 0
+    expect result.stdout == """
+      Comparison
+      Table  Converted  Held  Merged  Reversible  Not reversible  Moved  To refile
+      a.txt          0     0       0           0               0      0          0
+
+      == a.txt ==
 
       Index: none
 
@@ -540,6 +693,41 @@ test "a collision that crosses a region's border is listed whole, and no other" 
   })
 }
 
+test "a collision lists its places from every region, but Merged counts one's" with scenarios {
+  with_samples(() => {
+    write_wide_table("a.txt", "х h, ш sh")
+    result = run_in("Жамбыл", "Асхат:Абай,Ашат:Жамбыл,Тараз:Жамбыл,Асхат:Ақмола", "a.txt")
+    expect result.exit_code == 0
+    expect result.stdout == """
+      Region: Жамбыл
+
+      Comparison
+      Table  Converted  Held  Merged  Reversible  Not reversible  Moved  To refile
+      a.txt          2     0       1           1               1      0          0
+
+      == a.txt ==
+
+      Index
+      No.  Was  Latin  Name   ID  Notes
+        3    3  Ashat  Ашат   2   ambiguous, merges
+        4    4  Taraz  Тараз  3   reversible
+
+      Collisions
+      Latin  Name   ID
+      Ashat  Асхат  1
+             Асхат  4
+             Ашат   2
+
+      More than one way back
+      Latin  Name  ID  Also reads as
+      Ashat  Ашат  2   Асхат
+
+      Held for review: none
+
+      """
+  })
+}
+
 test "places with the same id and name are told apart by their regions" with scenarios {
   with_samples(() => {
     write_file("register", "id,name,region\n1,Шу,Абай\n1,Шу,Жамбыл\n")
@@ -834,13 +1022,11 @@ test "without the option, region columns are ignored" with scenarios {
 const wide_letters = "A a, B b, C c, E e, H h, I ı, İ i, J j, K k, L l, M m, N n, Ñ ñ, O o, Ö ö, "
   + "P p, Q q, R r, S s, T t, U u, W w, Y y, Z z, D d"
 
+const wide_spellings = "а a, б b, е e, ж j, з z, к k, қ q, л l, м m, н n, ң ñ, о o, ө ö, р r, "
+  + "с s, т t, у u, ы y, і ı"
+
 fn write_wide_table(name: Str, more_spellings: Str = "", letters: Str = wide_letters) {
-  write_table(
-    name,
-    letters,
-    "а a, б b, е e, ж j, з z, к k, қ q, л l, м m, н n, ң ñ, о o, ө ö, р r, с s, т t, у u, ы y, "
-      + "і ı, {more_spellings}",
-  )
+  write_table(name, letters, "{wide_spellings}, {more_spellings}")
 }
 
 test "a mistyped (dropped) is refused" with scenarios {
@@ -996,6 +1182,37 @@ test "every extract counts every unclear cell, and names the first" (places: Dra
   })
 }
 
+test "a cell with a tab or a small first letter is another region, not unclear" with scenarios {
+  with_samples(() => {
+    write_wide_table("a.txt")
+    places = "Ақжар:Шығыс\u{202f}Қазақстан,Өскемен:Шығыс\tҚазақстан,"
+      + "Самар:шығыс Қазақстан,Таскескен:Шығыс Қазақстан"
+    result = run_in("Шығыс Қазақстан", places, "a.txt")
+    expect result.exit_code == 0
+    expect result.stdout == """
+      Region: Шығыс Қазақстан
+
+      Comparison
+      Table  Converted  Held  Merged  Reversible  Not reversible  Moved  To refile
+      a.txt          2     0       0           2               0      0          0
+
+      == a.txt ==
+
+      Index
+      No.  Was  Latin      Name       ID  Notes
+        1    1  Aqjar      Ақжар      1   reversible
+        4    4  Taskesken  Таскескен  4   reversible
+
+      Collisions: none
+
+      More than one way back: none
+
+      Held for review: none
+
+      """
+  })
+}
+
 test "the id of a place with an unclear region is shown as the lists would show it" with scenarios {
   with_samples(() => {
     write_file("register", "id,name,region\n\" 1\n\u{1b}a \",Шу,\n2,Орал,Батыс\n")
@@ -1010,6 +1227,14 @@ test "a small letter is refused as an all-caps form, though it isn't listed" wit
     expect run_on("ЖАҢАӨЗЕН", "a.txt") == refusal("a.txt:14: ŋ isn't an all-caps form of Ñ")
     write_file("b.txt", text_2021.replace("Ş ş", "Ş ş x"))
     expect run_on("ШУ", "b.txt") == refusal("b.txt:28: x isn't an all-caps form of Ş")
+  })
+}
+
+test "a digraph is refused if the pairs give it a small letter among capitals" with scenarios {
+  with_samples(() => {
+    write_wide_table("a.txt", letters: wide_letters.replace("C c", "Ch c, Sc sc"))
+    expect run_on("Тараз", "a.txt")
+      == refusal("a.txt:5: Sc needs its all-caps form, since the pairs give SCh")
   })
 }
 
