@@ -5,6 +5,7 @@ import cli
 import io
 import system
 import ./alphabet_file
+import ./extract { Extract }
 import ./impact
 import ./proposal { Proposal }
 import ./register
@@ -47,16 +48,16 @@ fn run(options: Options) {
   source = load(options.source, alphabet_file.read_source)
   region = options.region.map(typed => register.normalize_region(typed))
   places = load(options.register, text => register.read(text, needs_regions: region is not none))
-  if region is some(wanted) and not places.any(place => place.region == wanted) {
+  if region is some(wanted) and not places.any(place => extract.covers(region, place)) {
     fail Failure.bad_input("{options.register.text()}: no place is in the region \"{wanted}\"")
   }
 
   reports = options.tables.map(file => {
     proposal = load(file, text => Proposal.read(text, source))
-    Report(file.text(), impact.assess(places, proposal), region)
+    Report(file.text(), Extract(impact.assess(places, proposal), region))
   })
 
-  if region is some(wanted) { print("{report.region_heading(wanted, places)}\n") }
+  if region is some(wanted) { print("{extract.heading(wanted, places)}\n") }
   print(report.comparison(reports))
   for each_report in reports { print("\n{each_report.details(options.ways)}") }
 }

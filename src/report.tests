@@ -2,7 +2,7 @@ import unicode
 import ./samples { kazakh, places_named, proposed, text_2018, text_2021 }
 
 test "a lookalike gets a suggestion just when it resembles one of the source's letters" {
-  report = Report("2021", impact.assess([], proposed(text_2021)))
+  proposal = proposed(text_2021)
   source_letters = kazakh().letters.map(letter => letter.capital + letter.small).join("")
 
   // These blocks have the Latin letters, with and without accents.
@@ -10,7 +10,7 @@ test "a lookalike gets a suggestion just when it resembles one of the source's l
   for code in first..=last {
     name = "ж{Char.of(u32(code)) else panic("it isn't a surrogate")}"
     resembled = UnicodeData.lookalikes(name).first()?.resembles else continue
-    (_, suggested) = report.reasons_to_hold(name)[0].cut_text("perhaps for the Cyrillic ")
+    (_, suggested) = reasons_to_hold(name, proposal)[0].cut_text("perhaps for the Cyrillic ")
     if source_letters.contains("{resembled}") {
       expect suggested == "{resembled}"
     } else {
@@ -37,7 +37,7 @@ fn right_edges(line: Str, cells: [Text]) -> List<Int> {
 test "every number in the Comparison stands under its heading, whatever the paths are" {
   // The 10,000 blank names are held, which is wider than its heading.
   places = places_named("Шу Іле Иле") + List.filled(each(0, 10_000), Place { id: "4", name: "" })
-  findings = impact.assess(places, proposed(text_2018))
+  findings = Extract(impact.assess(places, proposed(text_2018)))
   piece = each("a", "ә/", "и\u{306}", "表", "a b", "\t")
   sizes = [1, each(16, 24, 47, 48), each(49, 50, 255, 4096)]
   reports = sizes.map(size => Report(piece.repeat(size), findings))
@@ -57,8 +57,8 @@ test "whatever is under Also reads as gives that Latin, unless it says perhaps" 
     letters.flat_map(second => letters.map(third => "{first}{second}{third}"))
   })
 
-  report = Report("2018", impact.assess(places_named(names.join(" ")), proposal))
-  doubted = report.ways_back_rows(1000)
+  findings = Extract(impact.assess(places_named(names.join(" ")), proposal))
+  doubted = ways_back_rows(findings, 1000)
   expect doubted.size == names.size
   for row in doubted {
     [latin, name, _, others] = row else panic("a row has four cells")
