@@ -12,7 +12,11 @@ pub data Column { heading: Text, align: Align, fits_every_cell: Bool = false }
 pub fn left(heading: Str) -> Column { Column { heading, align: :left } }
 pub fn right(heading: Str) -> Column { Column { heading, align: :right } }
 
-pub fn format(columns: [Column], take rows: List<List<Text>>) -> Text {
+pub fn section(title: Str, columns: [Column], take rows: List<List<Text>>) -> Text {
+  if rows.is_empty() { "{title}: none\n" } else { "{title}\n{format(columns, rows)}" }
+}
+
+fn format(columns: [Column], take rows: List<List<Text>>) -> Text {
   rows.insert(0, columns.map(column => column.heading))
   var widths = List.filled(columns.size, 0)
   for edit row in rows {

@@ -5,6 +5,7 @@ import cli
 import io
 import system
 import ./alphabet_file
+import ./comparison
 import ./extract { Extract }
 import ./impact
 import ./proposal { Proposal }
@@ -58,7 +59,7 @@ fn run(options: Options) {
   })
 
   if region is some(wanted) { print("{extract.heading(wanted, places)}\n") }
-  print(report.comparison(reports))
+  print(comparison.section(reports))
   for each_report in reports { print("\n{each_report.details(options.ways)}") }
 }
 

@@ -3,9 +3,9 @@ import printf
 import ./alphabet { Alphabet }
 import ./characters { Lookalike, UnicodeData }
 import ./collisions
-import ./columns { Column, left, right }
+import ./columns { left, right }
 import ./conversion { Reversibility, Table }
-import ./extract { Extract, Listing, covers, index_is_reordered, index_is_whole, keeps_each_place }
+import ./extract { Extract, Listing, covers, index_is_whole, keeps_each_place }
 import ./impact { Entry, Impact }
 import ./proposal { Proposal }
 import ./register { Place }
@@ -14,66 +14,12 @@ import ./register { Place }
 pub type WayCount = Int where 1 <= it <= 1_000_000_000
 
 // What's reported about one proposal.
-pub type Report { title: Text, extract: Extract }
+pub type Report { pub readonly title: Text, pub readonly extract: Extract }
 
 pub fn Report.new(title: Str, take extract: Extract) -> Report {
   claim identical(result.extract, old extract)
 
   Report { title: printf.replace_control_chars(title), extract }
-}
-
-// Sets the proposals side by side.
-pub fn comparison(reports: [Report]) -> Text {
-  layout = [
-    Column { ..left("Table"), fits_every_cell: true },
-    right("Converted"),
-    right("Held"),
-    right("Merged"),
-    right("Reversible"),
-    right("Not reversible"),
-    right("Moved"),
-    right("To refile"),
-  ]
-  section("Comparison", layout, reports.map(report => report.totals()))
-    + reports.filter_map(report => report.note_on_dropped()).join("")
-}
-
-fn Report.totals(self) -> List<Text> {
-  // Each number counts the places that its heading describes.
-  spec converted = @extract.converted()
-  claim result == [
-    @title,
-    "{converted.size}",
-    "{@extract.held.size}",
-    "{converted.count(entry => collisions.merges(entry, @extract.whole.entries))}",
-    "{converted.count(entry => entry.reversibility is :reversible)}",
-    "{converted.count(entry => entry.reversibility is not :reversible)}",
-    "{@extract.index.count(listing => listing.position != listing.was)}",
-    "{@extract.index.count(listing => listing.is_refiled)}",
-  ]
-
-  index = @extract.index
-  reversible = @extract.count_with_verdict(:reversible)
-  counts = [
-    index.size,
-    @extract.held.size,
-    @extract.count_merged(),
-    reversible,
-    index.size - reversible,
-    index.count(listing => listing.position != listing.was),
-    index.count(listing => listing.is_refiled),
-  ]
-
-  proof index_is_reordered(@extract)
-  [@title] + counts.map(count => "{count}")
-}
-
-fn Report.note_on_dropped(self) -> Text? {
-  dropped = @extract.whole.proposal.dropped_letters()
-  if dropped.is_empty() { return none }
-  only_doubt = @extract.count_with_verdict(:could_hide_letter)
-  "{@title} drops {dropped.join(" and ")}, so no name is reversible. "
-    + "For {only_doubt.with_noun("name", "names")}, that is the only doubt.\n"
 }
 
 pub fn Report.details(self, max_ways: WayCount) -> Text {
@@ -86,10 +32,6 @@ pub fn Report.details(self, max_ways: WayCount) -> Text {
   ].join("\n")
 }
 
-fn section(title: Str, layout: [Column], take rows: List<List<Text>>) -> Text {
-  if rows.is_empty() { "{title}: none\n" } else { "{title}\n{columns.format(layout, rows)}" }
-}
-
 table verdict(reversibility: Reversibility) -> Str {
   :reversible        => "reversible"
   :loses_letter      => "loses a letter"
@@ -99,7 +41,7 @@ table verdict(reversibility: Reversibility) -> Str {
 
 fn Report.index_section(self) -> Text {
   layout = [right("No."), right("Was"), left("Latin"), left("Name"), left("ID"), left("Notes")]
-  section("Index", layout, index_rows(@extract))
+  columns.section("Index", layout, index_rows(@extract))
 }
 
 spec fn are_notes(
@@ -182,7 +124,7 @@ fn notes_on(reversibility: Reversibility, merges: Bool, is_refiled: Bool) -> Tex
 }
 
 fn Report.collisions_section(self) -> Text {
-  section(
+  columns.section(
     "Collisions",
     [left("Latin"), left("Name"), left("ID")],
     collision_rows(@extract.collisions),
@@ -225,7 +167,7 @@ fn group_label(first: Entry) -> Text {
 
 fn Report.ways_back_section(self, max_ways: WayCount) -> Text {
   layout = [left("Latin"), left("Name"), left("ID"), left("Also reads as")]
-  section("More than one way back", layout, ways_back_rows(@extract, max_ways))
+  columns.section("More than one way back", layout, ways_back_rows(@extract, max_ways))
 }
 
 spec fn cells_if_doubted(listing: Listing, extract: Extract) -> [[Text]] {
@@ -270,7 +212,7 @@ fn other_ways_back(entry: Entry, table: Table, max_ways: WayCount) -> Text? {
 }
 
 fn Report.held_section(self) -> Text {
-  section(
+  columns.section(
     "Held for review",
     [left("Name"), left("ID"), left("Reason")],
     held_rows(@extract.held, @extract.whole.proposal),
