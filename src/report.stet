@@ -1,11 +1,10 @@
 // Words the findings.
 import printf
-import ./alphabet { Alphabet }
-import ./characters { Lookalike, UnicodeData }
 import ./collisions
 import ./columns { left, right }
 import ./conversion { Reversibility, Table }
 import ./extract { Extract, Listing, covers, index_is_whole, keeps_each_place }
+import ./hold_reasons
 import ./impact { Entry, Impact }
 import ./proposal { Proposal }
 import ./register { Place }
@@ -239,7 +238,7 @@ fn held_rows(held: [Place], proposal: Proposal) -> List<List<Text>> {
   for done, place in held {
     invariant rows.flat_map(row => place_in(row)) == names_and_ids(held[..done])
 
-    for at, reason in reasons_to_hold(place.name, proposal) {
+    for at, reason in hold_reasons.for_name(place.name, proposal) {
       invariant rows.flat_map(row => place_in(row)) == names_and_ids(held[..done + min(at, 1)])
 
       rows.push(if at == 0 { [place.name, place.id, reason] } else { ["", "", reason] })
@@ -247,29 +246,6 @@ fn held_rows(held: [Place], proposal: Proposal) -> List<List<Text>> {
   }
 
   rows
-}
-
-// A source alphabet can't have a Latin letter, so every lookalike is among the unmapped characters.
-fn reasons_to_hold(name: Str, proposal: Proposal) -> List<Text> {
-  // A held name that had no reason would have no row.
-  claim result.size > 0 or (name.size > 0 and proposal.table.maps(name.char_list()))
-
-  if name.is_empty() { return ["the name is blank"] }
-  lookalikes = UnicodeData.lookalikes(name)
-  unmapped = Set.of(proposal.table.unmapped(name.char_list()))
-  unmapped.map(character => match lookalikes.first_where(found => found.typed == character) {
-    some(lookalike) => explain(lookalike, proposal.source)
-    none => "unmapped {characters.describe(character)}"
-  })
-}
-
-fn explain(lookalike: Lookalike, source: Alphabet) -> Text {
-  typed = characters.describe(lookalike.typed)
-  if lookalike.resembles is some(cyrillic) and source.has_letter("{cyrillic}") {
-    "lookalike {typed}, perhaps for the Cyrillic {cyrillic}"
-  } else {
-    "{typed} in a Cyrillic word"
-  }
 }
 
 // The name and id in each row of the index.
