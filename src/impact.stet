@@ -28,7 +28,7 @@ pub type Impact {
   claim is_old_index(@entries, @proposal.source)
   claim is_new_index(@index, @entries)
 
-pub spec fn needs_review(place: Place, table: Table) -> Bool {
+spec fn needs_review(place: Place, table: Table) -> Bool {
   place.name.size == 0 or not table.maps(place.name.char_list())
 }
 

@@ -8,9 +8,10 @@ import ./alphabet_file
 import ./comparison
 import ./extract { Extract }
 import ./impact
+import ./lists/ways_back_list { WayCount }
 import ./proposal { Proposal }
 import ./register
-import ./report { Report, WayCount }
+import ./report { Report }
 import ./sections { Invalid }
 
 // Compares Cyrillic-to-Latin tables on a register of place names.

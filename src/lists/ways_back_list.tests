@@ -1,4 +1,5 @@
-import ./samples { places_named, proposed, text_2018 }
+import ../impact
+import ../samples { places_named, proposed, text_2018 }
 
 test "whatever is under Also reads as gives that Latin, unless it says perhaps" {
   rows = [each("", "^шу$ chý"), each("", "сх s-h\nсһ s-h"), each("", "^с z\nьу ý")]
