@@ -1,6 +1,6 @@
 // These tests run the real main, and the real Python, on a simulated machine.
 import unicode
-import server/scenarios { CommandResult, run_command, start_command, write_file }
+import server/scenarios { CommandResult, read_file, run_command, start_command, write_file }
 import ./samples { kazakh_text, text_2017, text_2018, text_2021 }
 
 fn with_samples(scene: fn()) {
@@ -17,12 +17,39 @@ fn with_samples(scene: fn()) {
   )
 }
 
-// Takes names with commas between them, and numbers them from 1.
-fn run_on(names: Str, arguments: Str) -> CommandResult {
-  var rows = "id,name\n"
-  for at, name in names.split(',').list() { rows.add("{at + 1},{name}\n") }
+// Numbers the places from 1. They have commas between them, and colons between their cells.
+fn write_register(headings: Str, places: Str) {
+  var rows = "id,{headings}\n"
+  for at, place in places.split(',').list() { rows.add("{at + 1},{place.replace(":", ",")}\n") }
   write_file("register", rows)
+}
+
+// Takes names such as "Шу,Орал".
+fn whole_report(names: Str, arguments: Str) -> CommandResult {
+  write_register("name", names)
   run_command("--source kazakh register {arguments}")
+}
+
+// Takes places such as "Шу:Жамбыл,Орал:Батыс".
+fn extract_for(region: Str, places: Str, tables: Str) -> CommandResult {
+  write_register("name,region", places)
+  run_command("--source kazakh --region '{region}' register {tables}")
+}
+
+// Takes each section's rows with commas between them.
+fn write_table(name: Str, letters: Str, spellings: Str) {
+  write_file(name, "[letters]\n{letters}\n\n[spellings]\n{spellings}\n".replace(", ", "\n"))
+}
+
+const basic_letters = "A a, B b, C c, E e, H h, I ı, İ i, J j, K k, L l, M m, N n, Ñ ñ, O o, Ö ö, "
+  + "P p, Q q, R r, S s, T t, U u, W w, Y y, Z z, D d"
+
+const basic_spellings = "а a, б b, е e, ж j, з z, к k, қ q, л l, м m, н n, ң ñ, о o, ө ö, р r, "
+  + "с s, т t, у u, ы y, і ı"
+
+// Without more spellings, it gives some letters a Latin letter each, and leaves the rest unmapped.
+fn write_basic_table(name: Str, more_spellings: Str = "", letters: Str = basic_letters) {
+  write_table(name, letters, "{basic_spellings}, {more_spellings}")
 }
 
 fn section_of(result: CommandResult, title: Str) -> Text {
@@ -35,9 +62,16 @@ fn refusal(message: Str) -> CommandResult {
   CommandResult { exit_code: 2, stderr: "alphabet-impact: {message}\n" }
 }
 
+// A refusal that names the line on which the file has this row.
+fn refusal_at(file: Str, row: Str, message: Str) -> CommandResult {
+  text = read_file(file) else panic("the test wrote the file")
+  index = text.lines().find(row) else panic("the file has the row")
+  refusal("{file}:{index + 1}: {message}")
+}
+
 test "the index shows where each name was, and which have to be refiled" with scenarios {
   with_samples(() => {
-    expect section_of(run_on("Мерке,Қазалы,Шу,Абаи\u{306},Орал", "2021"), "Index") == """
+    expect section_of(whole_report("Мерке,Қазалы,Шу,Абаи\u{306},Орал", "2021"), "Index") == """
       Index
       No.  Was  Latin   Name    ID  Notes
         1    1  Abai    Абай    4   ambiguous
@@ -51,7 +85,7 @@ test "the index shows where each name was, and which have to be refiled" with sc
 
 test "a held name is listed with each of its reasons, and isn't in the index" with scenarios {
   with_samples(() => {
-    result = run_on("Aягөз,Тараz,Шу\u{200b},Шу II,", "2021")
+    result = whole_report("Aягөз,Тараz,Шу\u{200b},Шу II,", "2021")
     expect section_of(result, "Index") == "Index: none"
     expect section_of(result, "Held") == """
       Held for review
@@ -68,8 +102,8 @@ test "a held name is listed with each of its reasons, and isn't in the index" wi
 
 test "the other names are still reported when some are held" with scenarios {
   with_samples(() => {
-    write_wide_table("a.txt")
-    result = run_on("\u{41}лматы,Тара\u{7a},Алматы II,,Ес\u{69}ль,Орал", "a.txt")
+    write_basic_table("a.txt")
+    result = whole_report("\u{41}лматы,Тара\u{7a},Алматы II,,Ес\u{69}ль,Орал", "a.txt")
     expect result.exit_code == 0
     expect result.stdout == """
       Comparison
@@ -101,7 +135,7 @@ test "the other names are still reported when some are held" with scenarios {
 
 test "a letter that Kazakh doesn't have isn't suggested" with scenarios {
   with_samples(() => {
-    expect section_of(run_on("Ақт\u{f6}бе", "2021"), "Held")
+    expect section_of(whole_report("Ақт\u{f6}бе", "2021"), "Held")
       .ends_with("  ö (U+00F6 LATIN SMALL LETTER O WITH DIAERESIS) in a Cyrillic word")
   })
 }
@@ -110,17 +144,17 @@ test "a mistake in any file is named, and no report is printed" with scenarios {
   with_samples(() => {
     write_file("twice", "[letters]\nA a\n[spellings]\nа a\nа a")
     write_file("cp1251", [0xd8, 0xf3])
-    expect run_on("Шу", "2021 twice") == refusal("twice:5: а is spelled twice")
-    expect run_on("Шу", "2021 missing") == refusal("missing: no such file or folder")
-    expect run_on("\"Шу", "2021") == refusal("register:2: a quote isn't closed")
+    expect whole_report("Шу", "2021 twice") == refusal("twice:5: а is spelled twice")
+    expect whole_report("Шу", "2021 missing") == refusal("missing: no such file or folder")
+    expect whole_report("\"Шу", "2021") == refusal("register:2: a quote isn't closed")
     expect run_command("--source kazakh cp1251 2021") == refusal("cp1251: it isn't UTF-8 text")
-    expect run_on("Шу", "").exit_code == 2
+    expect whole_report("Шу", "").exit_code == 2
   })
 }
 
 test "names that merge are printed together, and marked in the index" with scenarios {
   with_samples(() => {
-    result = run_on("Іле,Ашат,Орал,Асхат,Иле,Іле", "2018")
+    result = whole_report("Іле,Ашат,Орал,Асхат,Иле,Іле", "2018")
     expect section_of(result, "Collisions") == """
       Collisions
       Latin  Name   ID
@@ -136,7 +170,7 @@ test "names that merge are printed together, and marked in the index" with scena
 
 test "names merge though a dropped word leaves a space, or nothing at all" with scenarios {
   with_samples(() => {
-    result = run_on("Ь,Тобол ь,Ъ,Тобол", "2018")
+    result = whole_report("Ь,Тобол ь,Ъ,Тобол", "2018")
     expect section_of(result, "Collisions") == """
       Collisions
       Latin    Name     ID
@@ -151,7 +185,7 @@ test "names merge though a dropped word leaves a space, or nothing at all" with 
 
 test "a space that a dropped word leaves doesn't move a name" with scenarios {
   with_samples(() => {
-    expect section_of(run_on("ь Орал,Алматы,Орал", "2018"), "Index") == """
+    expect section_of(whole_report("ь Орал,Алматы,Орал", "2018"), "Index") == """
       Index
       No.  Was  Latin   Name    ID  Notes
         1    1  Almaty  Алматы  2   could hide a letter
@@ -163,8 +197,8 @@ test "a space that a dropped word leaves doesn't move a name" with scenarios {
 
 test "places that already share a name don't merge" with scenarios {
   with_samples(() => {
-    write_wide_table("a.txt", "й i")
-    result = run_on("Абай,Абай,Ақтөбе", "a.txt")
+    write_basic_table("a.txt", "й i")
+    result = whole_report("Абай,Абай,Ақтөбе", "a.txt")
     expect result.exit_code == 0
     expect result.stdout == """
       Comparison
@@ -191,8 +225,8 @@ test "places that already share a name don't merge" with scenarios {
 
 test "names that lose all their letters merge under (blank)" with scenarios {
   with_samples(() => {
-    write_wide_table("a.txt", "ь (dropped), ъ (dropped)")
-    result = run_on("Ь,Ъ,Ақсу", "a.txt")
+    write_basic_table("a.txt", "ь (dropped), ъ (dropped)")
+    result = whole_report("Ь,Ъ,Ақсу", "a.txt")
     expect result.exit_code == 0
     expect result.stdout == """
       Comparison
@@ -227,29 +261,34 @@ test "names that lose all their letters merge under (blank)" with scenarios {
 
 test "one name with its accent typed in two ways isn't a collision" with scenarios {
   with_samples(() => {
-    expect section_of(run_on("Абай,Абаи\u{306}", "2021"), "Collisions") == "Collisions: none"
+    expect section_of(whole_report("Абай,Абаи\u{306}", "2021"), "Collisions") == "Collisions: none"
   })
 }
 
 test "other ways back are listed, and a list that's cut short says so" with scenarios {
   with_samples(() => {
-    expect section_of(run_on("Абай,Орал,Хантай", "2021 --ways 3"), "More") == """
+    expect section_of(whole_report("Абай,Орал,Хантай", "2021 --ways 3"), "More") == """
       More than one way back
       Latin   Name    ID  Also reads as
       Abai    Абай    1   Абаи
       Hantai  Хантай  3   Хантаи | Һантаи | Һантай
       """
-    expect section_of(run_on("Хантай", "2021 --ways 2"), "More")
+    expect section_of(whole_report("Хантай", "2021 --ways 2"), "More")
       .ends_with("  Хантаи | Һантаи | and more")
-    expect section_of(run_on("Һантай", "2021 --ways 1"), "More").ends_with("  Хантаи | and more")
-    expect run_on("Абай", "2021 --ways 0").exit_code == 2
+    expect section_of(whole_report("Һантай", "2021 --ways 1"), "More")
+      .ends_with("  Хантаи | and more")
+    expect whole_report("Абай", "2021 --ways 0").exit_code == 2
   })
 }
 
 test "--ways cuts a long list short, and leaves one that just fits" with scenarios {
   with_samples(() => {
-    write_table("a.txt", wide_letters, "{wide_spellings}, й i, и i, һ h, х h".replace("і ı", "і i"))
-    result = run_on("Хантай,Абай,Ақсу", "--ways 2 a.txt")
+    write_table(
+      "a.txt",
+      basic_letters,
+      "{basic_spellings}, й i, и i, һ h, х h".replace("і ı", "і i"),
+    )
+    result = whole_report("Хантай,Абай,Ақсу", "--ways 2 a.txt")
     expect result.exit_code == 0
     expect result.stdout == """
       Comparison
@@ -281,7 +320,7 @@ test "a way back isn't listed if its capitals would give other Latin" with scena
   with_samples(() => {
     // Ц-2 is Ts-2, and АЦ is ATS.
     write_file("table", "[letters]\nA a\nS s\nT t\n[spellings]\nа a\nс s\nт t\nц ts")
-    expect section_of(run_on("ТС-2,АТс,АТС,Ца", "table"), "More") == """
+    expect section_of(whole_report("ТС-2,АТс,АТС,Ца", "table"), "More") == """
       More than one way back
       Latin  Name  ID  Also reads as
       ATS    АТС   3   АЦ
@@ -292,7 +331,7 @@ test "a way back isn't listed if its capitals would give other Latin" with scena
 
 test "a dropped letter gives every name another way back" with scenarios {
   with_samples(() => {
-    expect section_of(run_on("Орал,Ульба", "2018"), "More") == """
+    expect section_of(whole_report("Орал,Ульба", "2018"), "More") == """
       More than one way back
       Latin  Name   ID  Also reads as
       Oral   Орал   1   perhaps another spelling with ъ or ь
@@ -304,7 +343,7 @@ test "a dropped letter gives every name another way back" with scenarios {
 test "a spelling that only a dropped letter leads to still has a way back" with scenarios {
   with_samples(() => {
     // Ч alone is Ch, and a blank isn't a name.
-    expect section_of(run_on("ЧЬ,Ь", "2018"), "More") == """
+    expect section_of(whole_report("ЧЬ,Ь", "2018"), "More") == """
       More than one way back
       Latin  Name  ID  Also reads as
              Ь     2   perhaps another spelling with ъ or ь
@@ -315,15 +354,17 @@ test "a spelling that only a dropped letter leads to still has a way back" with 
 
 test "the tables are compared side by side" with scenarios {
   with_samples(() => {
-    expect section_of(run_on("Абай,Асхат,Ашат,Аягөз,Орал,Іле", "2017 2018 2021"), "Comparison")
-      == """
-        Comparison
-        Table  Converted  Held  Merged  Reversible  Not reversible  Moved  To refile
-        2017           5     1       0           3               2      2          1
-        2018           6     0       2           0               6      5          2
-        2021           5     1       0           3               2      2          1
-        2018 drops ъ and ь, so no name is reversible. For 1 name, that is the only doubt.
-        """
+    expect section_of(
+      whole_report("Абай,Асхат,Ашат,Аягөз,Орал,Іле", "2017 2018 2021"),
+      "Comparison",
+    ) == """
+      Comparison
+      Table  Converted  Held  Merged  Reversible  Not reversible  Moved  To refile
+      2017           5     1       0           3               2      2          1
+      2018           6     0       2           0               6      5          2
+      2021           5     1       0           3               2      2          1
+      2018 drops ъ and ь, so no name is reversible. For 1 name, that is the only doubt.
+      """
   })
 }
 
@@ -351,7 +392,7 @@ test "a register with no names has a report with nothing in it" with scenarios {
 
 test "a register with just its id and name headings has an empty report" with scenarios {
   with_samples(() => {
-    write_wide_table("a.txt")
+    write_basic_table("a.txt")
     write_file("register", "id,name\n")
     result = run_command("--source kazakh register a.txt")
     expect result.exit_code == 0
@@ -383,11 +424,6 @@ test "a reader that stops early, as head does, ends the command with 141" with s
   })
 }
 
-// Takes each section's rows with commas between them.
-fn write_table(name: Str, letters: Str, spellings: Str) {
-  write_file(name, "[letters]\n{letters}\n\n[spellings]\n{spellings}\n".replace(", ", "\n"))
-}
-
 test "a group can merge names that single letters keep apart" with scenarios {
   with_samples(() => {
     write_table("a.txt", "A a, I i, L l, Q q, T t, Y y", "а a, и i, қ q, л l, т t, ы y, я ya")
@@ -396,7 +432,7 @@ test "a group can merge names that single letters keep apart" with scenarios {
       "A a, I i, L l, Q q, T t, Y y",
       "а a, и i, қ q, л l, т t, ы y, я ya, ия ia",
     )
-    result = run_on("Қиялы,Қиалы,Алты", "a.txt b.txt")
+    result = whole_report("Қиялы,Қиалы,Алты", "a.txt b.txt")
     expect result.exit_code == 0
     expect result.stdout == """
       Comparison
@@ -451,7 +487,7 @@ test "marked rows only fit at the edges of words" with scenarios {
       "A a, B b, D d, E e, I ı, İ i, J j, K k, L l, Q q, S s, T t, Y y",
       "а a, б b, д d, е e, ^е ye, и i, й j, ий$ y, к k, қ q, л l, с s, т t, і ı, ^э e",
     )
-    result = run_on("Есіл,ЕСІЛ,Ақ-Есіл,Е. Бекет,Бес ел,Ескелді,Эксе,Лесий 2,Лесийлі", "a.txt")
+    result = whole_report("Есіл,ЕСІЛ,Ақ-Есіл,Е. Бекет,Бес ел,Ескелді,Эксе,Лесий 2,Лесийлі", "a.txt")
     expect result.exit_code == 0
     expect result.stdout == """
       Comparison
@@ -489,7 +525,7 @@ test "where several rows fit, letters count first and then marks" with scenarios
       "A a, B b, D d, C c, E e, F f, G g, H h, K k, L l, O o, T t, X x",
       "а a, а$ b, ^а c, ^а$ d, к k, л l, о o, т t, олк$ x, ^то e, толт f, та$ g, ^та h",
     )
-    result = run_on("А Ал Ала Лал,Ата Та Тата,Толк Толт,Ттолк Ттолко", "a.txt")
+    result = whole_report("А Ал Ала Лал,Ата Та Тата,Толк Толт,Ттолк Ттолко", "a.txt")
     expect result.exit_code == 0
     expect result.stdout == """
       Comparison
@@ -525,7 +561,7 @@ test "a group's capitals follow the pairs and its neighbors" with scenarios {
       "A a, B b, C c, D d, I ı, İ i, J j, Q q, L l, M m, O o, U u, X x, Y y, Ä ä",
       "а a, б b, д d, дж c, ж j, и i, ия iı, қ q, л l, м m, о o, у u, х x, ы y, я ä",
     )
-    result = run_on("Джамбул,ДЖАМБУЛ,ДЖамбул,Дж-2,Ия,ИЯ,Ходжа,ХОДжА,ҚИЯЛЫ,ҚиЯлы", "a.txt")
+    result = whole_report("Джамбул,ДЖАМБУЛ,ДЖамбул,Дж-2,Ия,ИЯ,Ходжа,ХОДжА,ҚИЯЛЫ,ҚиЯлы", "a.txt")
     expect result.exit_code == 0
     expect result.stdout == """
       Comparison
@@ -567,7 +603,7 @@ test "a group can map a letter that's dropped or unmapped alone" with scenarios 
       "а a, б b, д d, е e, з z, ия ia, қ q, л l, о o, п p, т t, ъ (dropped), ъе ie, "
         + "ы y, ь (dropped)",
     )
-    result = run_on("Подъезд,Тоболь,Қиялы,Аяқ,Қиятас,Қиятая", "a.txt")
+    result = whole_report("Подъезд,Тоболь,Қиялы,Аяқ,Қиятас,Қиятая", "a.txt")
     expect result.exit_code == 0
     expect result.stdout == """
       Comparison
@@ -609,7 +645,7 @@ test "a name is reversible if groups rule out its other readings" with scenarios
       "а a, и i, й i, йа ya, с s, сх s'h, т t, х h, ш sh",
     )
     (name, latin) = ("Т" + "иа".repeat(60), "T" + "ia".repeat(60))
-    result = run_on("Асхат,Ашат,АШАТ,{name},Тай", "a.txt")
+    result = whole_report("Асхат,Ашат,АШАТ,{name},Тай", "a.txt")
     expect result.exit_code == 0
 
     // The long name makes the columns too wide to show here.
@@ -642,25 +678,17 @@ test "a name is reversible if groups rule out its other readings" with scenarios
 test "a marked row that's repeated or dropped is refused" with scenarios {
   with_samples(() => {
     write_table("a.txt", "E e, L l, Y y", "^е ye, е e, е$ e, л l, ^е e")
-    expect run_on("Ел", "a.txt") == refusal("a.txt:11: ^е is spelled twice")
+    expect whole_report("Ел", "a.txt") == refusal("a.txt:11: ^е is spelled twice")
     write_table("a.txt", "E e, L l, Y y", "^е ye, е e, л l, ь y, ь$ (dropped)")
-    expect run_on("Ель", "a.txt")
+    expect whole_report("Ель", "a.txt")
       == refusal("a.txt:11: ь$ can't be dropped, since it isn't one unmarked letter")
   })
-}
-
-// Takes each place as its name and its region, with a colon between them.
-fn run_in(region: Str, places: Str, tables: Str) -> CommandResult {
-  var rows = "id,name,region\n"
-  for at, place in places.split(',').list() { rows.add("{at + 1},{place.replace(":", ",")}\n") }
-  write_file("register", rows)
-  run_command("--source kazakh --region '{region}' register {tables}")
 }
 
 test "a collision that crosses a region's border is listed whole, and no other" with scenarios {
   with_samples(() => {
     places = "Іле:Абай,Ашат:Жамбыл,Иле:Жамбыл,Асхат:Жамбыл,Іле:,Ая/:Жамбыл,Іл/:Абай"
-    expect run_in("Абай", places, "2018").stdout == """
+    expect extract_for("Абай", places, "2018").stdout == """
       Region: Абай
       Places with an unclear region: 1 (the first is 5)
 
@@ -695,8 +723,8 @@ test "a collision that crosses a region's border is listed whole, and no other" 
 
 test "a collision lists its places from every region, but Merged counts one's" with scenarios {
   with_samples(() => {
-    write_wide_table("a.txt", "х h, ш sh")
-    result = run_in("Жамбыл", "Асхат:Абай,Ашат:Жамбыл,Тараз:Жамбыл,Асхат:Ақмола", "a.txt")
+    write_basic_table("a.txt", "х h, ш sh")
+    result = extract_for("Жамбыл", "Асхат:Абай,Ашат:Жамбыл,Тараз:Жамбыл,Асхат:Ақмола", "a.txt")
     expect result.exit_code == 0
     expect result.stdout == """
       Region: Жамбыл
@@ -742,8 +770,8 @@ test "places with the same id and name are told apart by their regions" with sce
 test "how a region's accent was typed makes no difference" with scenarios {
   with_samples(() => {
     places = "Шу:Абай,Орал:Абаи\u{306},Тараз:Абаи"
-    result = run_in("Абаи\u{306}", places, "2021")
-    expect result == run_in("Абай", places, "2021")
+    result = extract_for("Абаи\u{306}", places, "2021")
+    expect result == extract_for("Абай", places, "2021")
     expect result.stdout.starts_with("Region: Абай\n\n")
     expect section_of(result, "Index") == """
       Index
@@ -756,32 +784,24 @@ test "how a region's accent was typed makes no difference" with scenarios {
 
 test "a blank region is refused, though some cells are blank" with scenarios {
   with_samples(() => {
-    expect run_in(each("", " "), "Шу:,Орал: ,Тараз:Жамбыл", "2021")
+    expect extract_for(each("", " "), "Шу:,Орал: ,Тараз:Жамбыл", "2021")
       == refusal(`register: no place is in the region ""`)
   })
 }
 
 test "a region's heading stays on one line" with scenarios {
   with_samples(() => {
-    expect run_in("Батыс\nҚазақстан", "Орал:\"Батыс\nҚазақстан\"", "2021").stdout
+    expect extract_for("Батыс\nҚазақстан", "Орал:\"Батыс\nҚазақстан\"", "2021").stdout
       .starts_with("Region: Батыс\u{fffd}Қазақстан\n\nComparison\n")
   })
 }
 
-fn write_plain_table(name: Str, more_spellings: Str = "") {
-  write_table(
-    name,
-    "A a, B b, E e, I ı, İ i, K k, L l, M m, O o, Ö ö, Q q, R r, S s, T t, U u, Y y, Z z",
-    "а a, б b, е e, з z, к k, қ q, л l, м m, о o, ө ö, р r, с s, т t, у u, ы y, і ı, {more_spellings}",
-  )
-}
-
 test "a region's rows keep their positions and notes from the whole index" with scenarios {
   with_samples(() => {
-    write_plain_table("a.txt")
+    write_basic_table("a.txt")
     places = "Тараз:Жамбыл,Есіл:Ақмола,Ақкөл:Ақмола,Мерке:Жамбыл,"
       + "Ақкөл:Жамбыл,Қосалқы-1:Ақмола,Орал:Батыс Қазақстан,Атбасар:Ақмола"
-    result = run_in("Ақмола", places, "a.txt")
+    result = extract_for("Ақмола", places, "a.txt")
     expect result.exit_code == 0
     expect result.stdout == """
       Region: Ақмола
@@ -811,11 +831,11 @@ test "a region's rows keep their positions and notes from the whole index" with 
 
 test "each table's numbers count just the region's places" with scenarios {
   with_samples(() => {
-    write_plain_table("a.txt")
-    write_plain_table("b.txt", "ь (dropped), я ia")
+    write_basic_table("a.txt")
+    write_basic_table("b.txt", "ь (dropped), я ia")
     places = "Тоболь:Қостанай,Баят:Қостанай,Ақсу:Павлодар,Бестөбе:Қостанай,"
       + "Шу:Жамбыл,Тараз:Жамбыл,Рузаль:Павлодар,Есіл:Ақмола"
-    result = run_in("Қостанай", places, "a.txt b.txt")
+    result = extract_for("Қостанай", places, "a.txt b.txt")
     expect result.exit_code == 0
     expect result.stdout == """
       Region: Қостанай
@@ -871,7 +891,7 @@ test "a collision inside a region is listed" with scenarios {
       "а a, з z, л l, р r, с s, т t, х h, ш sh, ы y",
     )
     places = "Асхат:Абай,Арал:Қызылорда,Ашат:Абай,Ашыл:Қызылорда,Алаш:Абай,Тараз:Жамбыл"
-    result = run_in("Абай", places, "a.txt")
+    result = extract_for("Абай", places, "a.txt")
     expect result.exit_code == 0
     expect result.stdout == """
       Region: Абай
@@ -907,7 +927,7 @@ test "a collision inside a region is listed" with scenarios {
 
 test "a region is matched whole and by its capitals, apart from spaces around it" with scenarios {
   with_samples(() => {
-    write_plain_table("a.txt")
+    write_basic_table("a.txt")
     register = """
       Region ;name
        Алматы облысы ;Есік
@@ -949,8 +969,8 @@ test "a region is matched whole and by its capitals, apart from spaces around it
 
 test "a region whose places are all held has an empty index" with scenarios {
   with_samples(() => {
-    write_plain_table("a.txt")
-    result = run_in("Жамбыл", "Шу:Жамбыл,Ақсу:Павлодар,Шар:Абай", "a.txt")
+    write_basic_table("a.txt")
+    result = extract_for("Жамбыл", "Шу:Жамбыл,Ақсу:Павлодар,Шар:Абай", "a.txt")
     expect result.exit_code == 0
     expect result.stdout == """
       Region: Жамбыл
@@ -977,8 +997,8 @@ test "a region whose places are all held has an empty index" with scenarios {
 
 test "a region that has no place, or no single column, is refused" with scenarios {
   with_samples(() => {
-    write_plain_table("a.txt")
-    expect run_in("Жамбул", "Тараз:Жамбыл,Ақсу:Павлодар", "a.txt")
+    write_basic_table("a.txt")
+    expect extract_for("Жамбул", "Тараз:Жамбыл,Ақсу:Павлодар", "a.txt")
       == refusal(`register: no place is in the region "Жамбул"`)
 
     write_file(
@@ -992,7 +1012,7 @@ test "a region that has no place, or no single column, is refused" with scenario
 
 test "without the option, region columns are ignored" with scenarios {
   with_samples(() => {
-    write_plain_table("a.txt")
+    write_basic_table("a.txt")
     write_file("register", "id,region,name,region\n1,Жамбыл,Тараз,31\n2,,Ақсу,55\n")
     result = run_command("--source kazakh register a.txt")
     expect result.exit_code == 0
@@ -1018,32 +1038,21 @@ test "without the option, region columns are ignored" with scenarios {
   })
 }
 
-// Its letters are on lines 2 to 26, with Ñ on 14, and its spellings on lines 29 to 47.
-const wide_letters = "A a, B b, C c, E e, H h, I ı, İ i, J j, K k, L l, M m, N n, Ñ ñ, O o, Ö ö, "
-  + "P p, Q q, R r, S s, T t, U u, W w, Y y, Z z, D d"
-
-const wide_spellings = "а a, б b, е e, ж j, з z, к k, қ q, л l, м m, н n, ң ñ, о o, ө ö, р r, "
-  + "с s, т t, у u, ы y, і ı"
-
-fn write_wide_table(name: Str, more_spellings: Str = "", letters: Str = wide_letters) {
-  write_table(name, letters, "{wide_spellings}, {more_spellings}")
-}
-
 test "a mistyped (dropped) is refused" with scenarios {
   with_samples(() => {
     advice = "isn't a spelling: to drop a letter, write (dropped)"
-    write_wide_table("a.txt", "ъ (dropped), ь (droped)")
-    expect run_on("Тараз", "a.txt") == refusal("a.txt:49: (droped) {advice}")
-    write_wide_table("a.txt", "ъ dropped, ь (dropped)")
-    expect run_on("Тараз", "a.txt") == refusal("a.txt:48: dropped {advice}")
+    write_basic_table("a.txt", "ъ (dropped), ь (droped)")
+    expect whole_report("Тараз", "a.txt") == refusal_at("a.txt", "ь (droped)", "(droped) {advice}")
+    write_basic_table("a.txt", "ъ dropped, ь (dropped)")
+    expect whole_report("Тараз", "a.txt") == refusal_at("a.txt", "ъ dropped", "dropped {advice}")
   })
 }
 
 test "a run of spaces counts as one in a region, but not in a name" with scenarios {
   with_samples(() => {
-    write_wide_table("a.txt")
+    write_basic_table("a.txt")
     places = "Есік:Алматы II,Ақ  су:Алматы II,Ақ су:Алматы \u{a0}II,Мерке:Алматы-II,Алатау:Алматы"
-    result = run_in("Алматы\u{a0} II", places, "a.txt")
+    result = extract_for("Алматы\u{a0} II", places, "a.txt")
     expect result.exit_code == 0
     expect result.stdout == """
       Region: Алматы II
@@ -1092,8 +1101,8 @@ test "an extract is the same however its region is spaced" (cell: [Gap; 3], opti
   with_samples(() => {
     plain = "Шығыс Қазақстан облысы"
     others = "Семей:{plain},Шар:ШығысҚазақстан облысы,Абай:Шығыс-Қазақстан облысы"
-    result = run_in(spaced_region(option), "Самар:{spaced_region(cell)},{others}", "2021")
-    expect result == run_in(plain, "Самар:{plain},{others}", "2021")
+    result = extract_for(spaced_region(option), "Самар:{spaced_region(cell)},{others}", "2021")
+    expect result == extract_for(plain, "Самар:{plain},{others}", "2021")
     expect section_of(result, "Region") == "Region: {plain}"
     expect section_of(result, "Index") == """
       Index
@@ -1106,10 +1115,10 @@ test "an extract is the same however its region is spaced" (cell: [Gap; 3], opti
 
 test "an extract says how many places have an unclear region" with scenarios {
   with_samples(() => {
-    write_wide_table("a.txt")
+    write_basic_table("a.txt")
     places = "Өскемен:Шығыс Қазақстан,Самар:Шығыс  Қазақстан,Ақжар:Шығыс\u{a0}Қазақстан,"
       + "Белоусы:Шығы\u{63} Қазақстан,Тараз:,Орал:Батыс Қазақстан"
-    result = run_in("Шығыс Қазақстан", places, "a.txt")
+    result = extract_for("Шығыс Қазақстан", places, "a.txt")
     expect result.exit_code == 0
     expect result.stdout == """
       Region: Шығыс Қазақстан
@@ -1184,10 +1193,10 @@ test "every extract counts every unclear cell, and names the first" (places: Dra
 
 test "a cell with a tab or a small first letter is another region, not unclear" with scenarios {
   with_samples(() => {
-    write_wide_table("a.txt")
+    write_basic_table("a.txt")
     places = "Ақжар:Шығыс\u{202f}Қазақстан,Өскемен:Шығыс\tҚазақстан,"
       + "Самар:шығыс Қазақстан,Таскескен:Шығыс Қазақстан"
-    result = run_in("Шығыс Қазақстан", places, "a.txt")
+    result = extract_for("Шығыс Қазақстан", places, "a.txt")
     expect result.exit_code == 0
     expect result.stdout == """
       Region: Шығыс Қазақстан
@@ -1223,26 +1232,28 @@ test "the id of a place with an unclear region is shown as the lists would show 
 
 test "a small letter is refused as an all-caps form, though it isn't listed" with scenarios {
   with_samples(() => {
-    write_wide_table("a.txt", letters: wide_letters.replace("Ñ ñ", "Ñ ñ ŋ"))
-    expect run_on("ЖАҢАӨЗЕН", "a.txt") == refusal("a.txt:14: ŋ isn't an all-caps form of Ñ")
+    write_basic_table("a.txt", letters: basic_letters.replace("Ñ ñ", "Ñ ñ ŋ"))
+    expect whole_report("ЖАҢАӨЗЕН", "a.txt")
+      == refusal_at("a.txt", "Ñ ñ ŋ", "ŋ isn't an all-caps form of Ñ")
     write_file("b.txt", text_2021.replace("Ş ş", "Ş ş x"))
-    expect run_on("ШУ", "b.txt") == refusal("b.txt:28: x isn't an all-caps form of Ş")
+    expect whole_report("ШУ", "b.txt")
+      == refusal_at("b.txt", "Ş ş x", "x isn't an all-caps form of Ş")
   })
 }
 
 test "a digraph is refused if the pairs give it a small letter among capitals" with scenarios {
   with_samples(() => {
-    write_wide_table("a.txt", letters: wide_letters.replace("C c", "Ch c, Sc sc"))
-    expect run_on("Тараз", "a.txt")
-      == refusal("a.txt:5: Sc needs its all-caps form, since the pairs give SCh")
+    write_basic_table("a.txt", letters: basic_letters.replace("C c", "Ch c, Sc sc"))
+    expect whole_report("Тараз", "a.txt")
+      == refusal_at("a.txt", "Sc sc", "Sc needs its all-caps form, since the pairs give SCh")
   })
 }
 
 test "unlisted capitals, a capital's own small letters and other words are allowed" with scenarios {
   with_samples(() => {
-    letters = wide_letters.replace("Ñ ñ", "Ñ ñ Ŋ") + ", Sh sh Sh"
-    write_wide_table("a.txt", "ш sh, сх s-h, ь none", letters)
-    result = run_on("ЖАҢАӨЗЕН,Жаңаөзен,Асхат,Тоболь,ШУ", "a.txt")
+    letters = basic_letters.replace("Ñ ñ", "Ñ ñ Ŋ") + ", Sh sh Sh"
+    write_basic_table("a.txt", "ш sh, сх s-h, ь none", letters)
+    result = whole_report("ЖАҢАӨЗЕН,Жаңаөзен,Асхат,Тоболь,ШУ", "a.txt")
     expect result.exit_code == 0
     expect result.stdout == """
       Comparison
@@ -1274,9 +1285,9 @@ test "unlisted capitals, a capital's own small letters and other words are allow
 test "the Comparison's Table column fits a long path" with scenarios {
   with_samples(() => {
     path = "ministry/alphabet-commission/proposals/february-2018.txt"
-    write_wide_table("2017.txt")
-    write_wide_table(path, "ш sh")
-    result = run_on("Тараз,Шу,Ақсу,Ұлытау,Тобыл", "2017.txt {path}")
+    write_basic_table("2017.txt")
+    write_basic_table(path, "ш sh")
+    result = whole_report("Тараз,Шу,Ақсу,Ұлытау,Тобыл", "2017.txt {path}")
     expect result.exit_code == 0
     expect result.stdout == """
       Comparison
@@ -1324,8 +1335,8 @@ test "the Comparison's Table column fits a long path" with scenarios {
 
 test "a way back that needs a dropped letter is only said to be possible" with scenarios {
   with_samples(() => {
-    write_wide_table("a.txt", "х h, ш sh, сх s-h, ^шу$ chw, ъ (dropped), ь (dropped)")
-    result = run_on("Шу,Ашат,Асьхат", "a.txt")
+    write_basic_table("a.txt", "х h, ш sh, сх s-h, ^шу$ chw, ъ (dropped), ь (dropped)")
+    result = whole_report("Шу,Ашат,Асьхат", "a.txt")
     expect result.exit_code == 0
     expect result.stdout == """
       Comparison
