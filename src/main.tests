@@ -1,5 +1,4 @@
 // These tests run the real main, and the real Python, on a simulated machine.
-import unicode
 import server/scenarios { CommandResult, read_file, run_command, start_command, write_file }
 import ./samples { kazakh_text, text_2017, text_2018, text_2021 }
 
@@ -58,7 +57,7 @@ pub fn section_of(result: CommandResult, title: Str) -> Text {
   (found else panic("the report has every section")).trim_end()
 }
 
-fn refusal(message: Str) -> CommandResult {
+pub fn refusal(message: Str) -> CommandResult {
   CommandResult { exit_code: 2, stderr: "alphabet-impact: {message}\n" }
 }
 
@@ -685,120 +684,6 @@ test "a marked row that's repeated or dropped is refused" with scenarios {
   })
 }
 
-test "how a region's accent was typed makes no difference" with scenarios {
-  with_samples(() => {
-    places = "Шу:Абай,Орал:Абаи\u{306},Тараз:Абаи"
-    result = extract_for("Абаи\u{306}", places, "2021")
-    expect result == extract_for("Абай", places, "2021")
-    expect result.stdout.starts_with("Region: Абай\n\n")
-    expect section_of(result, "Index") == """
-      Index
-      No.  Was  Latin  Name  ID  Notes
-        1    1  Oral   Орал  2   reversible
-        2    3  Şu     Шу    1   reversible, refile
-      """
-  })
-}
-
-test "a blank region is refused, though some cells are blank" with scenarios {
-  with_samples(() => {
-    expect extract_for(each("", " "), "Шу:,Орал: ,Тараз:Жамбыл", "2021")
-      == refusal(`register: no place is in the region ""`)
-  })
-}
-
-test "a region's heading stays on one line" with scenarios {
-  with_samples(() => {
-    expect extract_for("Батыс\nҚазақстан", "Орал:\"Батыс\nҚазақстан\"", "2021").stdout
-      .starts_with("Region: Батыс\u{fffd}Қазақстан\n\nComparison\n")
-  })
-}
-
-test "a region is matched whole and by its capitals, apart from spaces around it" with scenarios {
-  with_samples(() => {
-    write_basic_table("a.txt")
-    register = """
-      Region ;name
-       Алматы облысы ;Есік
-      Алматы;Алатау
-      Алматы;Алмалы
-      алматы облысы;Бақ
-      ;Арал
-      Алматы облысы;Ақсу
-      Алматы облысы 2;Мерке
-
-      """
-    write_file("register", register)
-    result = run_command("--source kazakh --region ' Алматы облысы' register a.txt")
-    expect result.exit_code == 0
-    expect result.stdout == """
-      Region: Алматы облысы
-      Places with an unclear region: 1 (the first is line 6)
-
-      Comparison
-      Table  Converted  Held  Merged  Reversible  Not reversible  Moved  To refile
-      a.txt          2     0       0           2               0      1          1
-
-      == a.txt ==
-
-      Index
-      No.  Was  Latin  Name  ID      Notes
-        3    1  Aqsu   Ақсу  line 7  reversible, refile
-        6    6  Esık   Есік  line 2  reversible
-
-      Collisions: none
-
-      More than one way back: none
-
-      Held for review: none
-
-      """
-  })
-}
-
-test "a region that has no place, or no single column, is refused" with scenarios {
-  with_samples(() => {
-    write_basic_table("a.txt")
-    expect extract_for("Жамбул", "Тараз:Жамбыл,Ақсу:Павлодар", "a.txt")
-      == refusal(`register: no place is in the region "Жамбул"`)
-
-    write_file(
-      "register.csv",
-      each("id,name,oblast\n1,Тараз,Жамбыл\n", "region,name,region\nЖамбыл,Тараз,31\n"),
-    )
-    expect run_command("--source kazakh --region Жамбыл register.csv a.txt")
-      == refusal("register.csv: the first row needs just one column called region")
-  })
-}
-
-test "without the option, region columns are ignored" with scenarios {
-  with_samples(() => {
-    write_basic_table("a.txt")
-    write_file("register", "id,region,name,region\n1,Жамбыл,Тараз,31\n2,,Ақсу,55\n")
-    result = run_command("--source kazakh register a.txt")
-    expect result.exit_code == 0
-    expect result.stdout == """
-      Comparison
-      Table  Converted  Held  Merged  Reversible  Not reversible  Moved  To refile
-      a.txt          2     0       0           2               0      0          0
-
-      == a.txt ==
-
-      Index
-      No.  Was  Latin  Name   ID  Notes
-        1    1  Aqsu   Ақсу   2   reversible
-        2    2  Taraz  Тараз  1   reversible
-
-      Collisions: none
-
-      More than one way back: none
-
-      Held for review: none
-
-      """
-  })
-}
-
 test "a mistyped (dropped) is refused" with scenarios {
   with_samples(() => {
     advice = "isn't a spelling: to drop a letter, write (dropped)"
@@ -806,188 +691,6 @@ test "a mistyped (dropped) is refused" with scenarios {
     expect whole_report("Тараз", "a.txt") == refusal_at("a.txt", "ь (droped)", "(droped) {advice}")
     write_basic_table("a.txt", "ъ dropped, ь (dropped)")
     expect whole_report("Тараз", "a.txt") == refusal_at("a.txt", "ъ dropped", "dropped {advice}")
-  })
-}
-
-test "a run of spaces counts as one in a region, but not in a name" with scenarios {
-  with_samples(() => {
-    write_basic_table("a.txt")
-    places = "Есік:Алматы II,Ақ  су:Алматы II,Ақ су:Алматы \u{a0}II,Мерке:Алматы-II,Алатау:Алматы"
-    result = extract_for("Алматы\u{a0} II", places, "a.txt")
-    expect result.exit_code == 0
-    expect result.stdout == """
-      Region: Алматы II
-
-      Comparison
-      Table  Converted  Held  Merged  Reversible  Not reversible  Moved  To refile
-      a.txt          3     0       0           3               0      2          0
-
-      == a.txt ==
-
-      Index
-      No.  Was  Latin   Name    ID  Notes
-        2    1  Aq  su  Ақ  су  2   reversible
-        3    2  Aq su   Ақ су   3   reversible
-        4    4  Esık    Есік    1   reversible
-
-      Collisions: none
-
-      More than one way back: none
-
-      Held for review: none
-
-      """
-  })
-}
-
-type Space = ordinary | no_break | narrow_no_break | figure | thin
-type Gap = List<Space> where 1 <= it.size <= 3
-
-table typed_space(space: Space) -> Str {
-  :ordinary        => " "
-  :no_break        => "\u{a0}"
-  :narrow_no_break => "\u{202f}"
-  :figure          => "\u{2007}"
-  :thin            => "\u{2009}"
-}
-
-// Each gap follows one of the region's words.
-fn spaced_region(gaps: [Gap; 3]) -> Text {
-  spaces = gaps.map(gap => gap.map(space => typed_space(space)).join(""))
-  "Шығыс{spaces[0]}Қазақстан{spaces[1]}облысы{spaces[2]}"
-}
-
-test "an extract is the same however its region is spaced" (cell: [Gap; 3], option: [Gap; 3])
-    with scenarios {
-  with_samples(() => {
-    plain = "Шығыс Қазақстан облысы"
-    others = "Семей:{plain},Шар:ШығысҚазақстан облысы,Абай:Шығыс-Қазақстан облысы"
-    result = extract_for(spaced_region(option), "Самар:{spaced_region(cell)},{others}", "2021")
-    expect result == extract_for(plain, "Самар:{plain},{others}", "2021")
-    expect section_of(result, "Region") == "Region: {plain}"
-    expect section_of(result, "Index") == """
-      Index
-      No.  Was  Latin  Name   ID  Notes
-        2    2  Samar  Самар  1   reversible
-        3    3  Semei  Семей  2   ambiguous
-      """
-  })
-}
-
-test "an extract says how many places have an unclear region" with scenarios {
-  with_samples(() => {
-    write_basic_table("a.txt")
-    places = "Өскемен:Шығыс Қазақстан,Самар:Шығыс  Қазақстан,Ақжар:Шығыс\u{a0}Қазақстан,"
-      + "Белоусы:Шығы\u{63} Қазақстан,Тараз:,Орал:Батыс Қазақстан"
-    result = extract_for("Шығыс Қазақстан", places, "a.txt")
-    expect result.exit_code == 0
-    expect result.stdout == """
-      Region: Шығыс Қазақстан
-      Places with an unclear region: 2 (the first is 4)
-
-      Comparison
-      Table  Converted  Held  Merged  Reversible  Not reversible  Moved  To refile
-      a.txt          3     0       0           3               0      0          0
-
-      == a.txt ==
-
-      Index
-      No.  Was  Latin    Name     ID  Notes
-        1    1  Aqjar    Ақжар    3   reversible
-        4    4  Öskemen  Өскемен  1   reversible
-        5    5  Samar    Самар    2   reversible
-
-      Collisions: none
-
-      More than one way back: none
-
-      Held for review: none
-
-      """
-  })
-}
-
-// The Latin letters are c, z and those of II.
-table Cell          | typed: Str              | is_unclear: Bool {
-  plain             | "Шығыс"                 | false
-  accent_apart      | "Абаи\u{306}"           | false
-  latin_word        | "Алматы II"             | false
-  latin_after_sign  | "Алматы-II"             | false
-  blank             | ""                      | true
-  only_spaces       | " \u{a0}"               | true
-  lookalike         | "Шығы\u{63}"            | true
-  two_lookalikes    | "Шығы\u{63} Қа\u{7a}ақ" | true
-  unlike_any_letter | "Тара\u{7a}"            | true
-}
-
-// A place with no name is held, and one with no id is known by its line.
-data DrawnPlace { cell: Cell, has_name: Bool, has_id: Bool }
-type DrawnPlaces = List<DrawnPlace> where it.size <= 8
-
-test "every extract counts every unclear cell, and names the first" (places: DrawnPlaces)
-    with scenarios {
-  with_samples(() => {
-    var rows = "id,name,region\n0,Орал,Батыс\n", unclear_ids = List<Text>()
-    for at, place in places {
-      id = if place.has_id { "{9 - at}" } else { "" }
-      rows.add("{id},{if place.has_name { "Шу" } else { "" }},{place.cell.typed}\n")
-      if place.cell.is_unclear {
-        unclear_ids.push(if place.has_id { id } else { "line {at + 3}" })
-      }
-    }
-
-    write_file("register", rows)
-    warning = match unclear_ids.first() {
-      some(id) => "Places with an unclear region: {unclear_ids.size} (the first is {id})\n"
-      none => ""
-    }
-
-    regions = Set.of(places.map(place => copy place.cell.typed) + ["Батыс"])
-    for region in regions.filter(typed => not unicode.trim(typed).is_empty()) {
-      result = run_command("--source kazakh --region '{region}' register 2021")
-      expect result.stdout.starts_with("Region: {unicode.nfc(region)}\n{warning}\nComparison\n")
-    }
-
-    expect not run_command("--source kazakh register 2021").stdout.contains("unclear")
-  })
-}
-
-test "a cell with a tab or a small first letter is another region, not unclear" with scenarios {
-  with_samples(() => {
-    write_basic_table("a.txt")
-    places = "Ақжар:Шығыс\u{202f}Қазақстан,Өскемен:Шығыс\tҚазақстан,"
-      + "Самар:шығыс Қазақстан,Таскескен:Шығыс Қазақстан"
-    result = extract_for("Шығыс Қазақстан", places, "a.txt")
-    expect result.exit_code == 0
-    expect result.stdout == """
-      Region: Шығыс Қазақстан
-
-      Comparison
-      Table  Converted  Held  Merged  Reversible  Not reversible  Moved  To refile
-      a.txt          2     0       0           2               0      0          0
-
-      == a.txt ==
-
-      Index
-      No.  Was  Latin      Name       ID  Notes
-        1    1  Aqjar      Ақжар      1   reversible
-        4    4  Taskesken  Таскескен  4   reversible
-
-      Collisions: none
-
-      More than one way back: none
-
-      Held for review: none
-
-      """
-  })
-}
-
-test "the id of a place with an unclear region is shown as the lists would show it" with scenarios {
-  with_samples(() => {
-    write_file("register", "id,name,region\n\" 1\n\u{1b}a \",Шу,\n2,Орал,Батыс\n")
-    expect run_command("--source kazakh --region Батыс register 2021").stdout.lines()[1]
-      == "Places with an unclear region: 1 (the first is 1\u{fffd}\u{fffd}a)"
   })
 }
 
