@@ -24,7 +24,7 @@ fn write_register(headings: Str, places: Str) {
 }
 
 // Takes names such as "Шу,Орал".
-fn whole_report(names: Str, arguments: Str) -> CommandResult {
+pub fn whole_report(names: Str, arguments: Str) -> CommandResult {
   write_register("name", names)
   run_command("--source kazakh register {arguments}")
 }
@@ -40,8 +40,9 @@ pub fn write_table(name: Str, letters: Str, spellings: Str) {
   write_file(name, "[letters]\n{letters}\n\n[spellings]\n{spellings}\n".replace(", ", "\n"))
 }
 
-const basic_letters = "A a, B b, C c, E e, H h, I ı, İ i, J j, K k, L l, M m, N n, Ñ ñ, O o, Ö ö, "
-  + "P p, Q q, R r, S s, T t, U u, W w, Y y, Z z, D d"
+pub const basic_letters =
+  "A a, B b, C c, E e, H h, I ı, İ i, J j, K k, L l, M m, N n, Ñ ñ, O o, Ö ö, "
+    + "P p, Q q, R r, S s, T t, U u, W w, Y y, Z z, D d"
 
 const basic_spellings = "а a, б b, е e, ж j, з z, к k, қ q, л l, м m, н n, ң ñ, о o, ө ö, р r, "
   + "с s, т t, у u, ы y, і ı"
@@ -62,7 +63,7 @@ pub fn refusal(message: Str) -> CommandResult {
 }
 
 // A refusal that names the line on which the file has this row.
-fn refusal_at(file: Str, row: Str, message: Str) -> CommandResult {
+pub fn refusal_at(file: Str, row: Str, message: Str) -> CommandResult {
   text = read_file(file) else panic("the test wrote the file")
   index = text.lines().find(row) else panic("the file has the row")
   refusal("{file}:{index + 1}: {message}")
@@ -167,33 +168,6 @@ test "names that merge are printed together, and marked in the index" with scena
   })
 }
 
-test "names merge though a dropped word leaves a space, or nothing at all" with scenarios {
-  with_samples(() => {
-    result = whole_report("Ь,Тобол ь,Ъ,Тобол", "2018")
-    expect section_of(result, "Collisions") == """
-      Collisions
-      Latin    Name     ID
-      Tobol    Тобол    4
-               Тобол ь  2
-      (blank)  Ъ        3
-               Ь        1
-      """
-    expect section_of(result, "Index").count(", merges") == 4
-  })
-}
-
-test "a space that a dropped word leaves doesn't move a name" with scenarios {
-  with_samples(() => {
-    expect section_of(whole_report("ь Орал,Алматы,Орал", "2018"), "Index") == """
-      Index
-      No.  Was  Latin   Name    ID  Notes
-        1    1  Almaty  Алматы  2   could hide a letter
-        2    2  Oral    Орал    3   could hide a letter, merges
-        3    3   Oral   ь Орал  1   loses a letter, merges
-      """
-  })
-}
-
 test "places that already share a name don't merge" with scenarios {
   with_samples(() => {
     write_basic_table("a.txt", "й i")
@@ -215,42 +189,6 @@ test "places that already share a name don't merge" with scenarios {
       Collisions: none
 
       More than one way back: none
-
-      Held for review: none
-
-      """
-  })
-}
-
-test "names that lose all their letters merge under (blank)" with scenarios {
-  with_samples(() => {
-    write_basic_table("a.txt", "ь (dropped), ъ (dropped)")
-    result = whole_report("Ь,Ъ,Ақсу", "a.txt")
-    expect result.exit_code == 0
-    expect result.stdout == """
-      Comparison
-      Table  Converted  Held  Merged  Reversible  Not reversible  Moved  To refile
-      a.txt          3     0       2           0               3      3          1
-      a.txt drops ъ and ь, so no name is reversible. For 1 name, that is the only doubt.
-
-      == a.txt ==
-
-      Index
-      No.  Was  Latin  Name  ID  Notes
-        1    2         Ъ     2   loses a letter, merges
-        2    3         Ь     1   loses a letter, merges
-        3    1  Aqsu   Ақсу  3   could hide a letter, refile
-
-      Collisions
-      Latin    Name  ID
-      (blank)  Ъ     2
-               Ь     1
-
-      More than one way back
-      Latin  Name  ID  Also reads as
-             Ъ     2   perhaps another spelling with ъ or ь
-             Ь     1   perhaps another spelling with ъ or ь
-      Aqsu   Ақсу  3   perhaps another spelling with ъ or ь
 
       Held for review: none
 
@@ -324,29 +262,6 @@ test "a way back isn't listed if its capitals would give other Latin" with scena
       Latin  Name  ID  Also reads as
       ATS    АТС   3   АЦ
       Tsa    Ца    4   Тса
-      """
-  })
-}
-
-test "a dropped letter gives every name another way back" with scenarios {
-  with_samples(() => {
-    expect section_of(whole_report("Орал,Ульба", "2018"), "More") == """
-      More than one way back
-      Latin  Name   ID  Also reads as
-      Oral   Орал   1   perhaps another spelling with ъ or ь
-      Ýlba   Ульба  2   Улба
-      """
-  })
-}
-
-test "a spelling that only a dropped letter leads to still has a way back" with scenarios {
-  with_samples(() => {
-    // Ч alone is Ch, and a blank isn't a name.
-    expect section_of(whole_report("ЧЬ,Ь", "2018"), "More") == """
-      More than one way back
-      Latin  Name  ID  Also reads as
-             Ь     2   perhaps another spelling with ъ or ь
-      CH     ЧЬ    1   perhaps another spelling with ъ or ь
       """
   })
 }
@@ -594,48 +509,6 @@ test "a group's capitals follow the pairs and its neighbors" with scenarios {
   })
 }
 
-test "a group can map a letter that's dropped or unmapped alone" with scenarios {
-  with_samples(() => {
-    write_table(
-      "a.txt",
-      "A a, B b, D d, E e, I i, L l, O o, Q q, P p, T t, Y y, Z z",
-      "а a, б b, д d, е e, з z, ия ia, қ q, л l, о o, п p, т t, ъ (dropped), ъе ie, "
-        + "ы y, ь (dropped)",
-    )
-    result = whole_report("Подъезд,Тоболь,Қиялы,Аяқ,Қиятас,Қиятая", "a.txt")
-    expect result.exit_code == 0
-    expect result.stdout == """
-      Comparison
-      Table  Converted  Held  Merged  Reversible  Not reversible  Moved  To refile
-      a.txt          3     3       0           0               3      0          0
-      a.txt drops ъ and ь, so no name is reversible. For 2 names, that is the only doubt.
-
-      == a.txt ==
-
-      Index
-      No.  Was  Latin    Name     ID  Notes
-        1    1  Qialy    Қиялы    3   could hide a letter
-        2    2  Podiezd  Подъезд  1   could hide a letter
-        3    3  Tobol    Тоболь   2   loses a letter
-
-      Collisions: none
-
-      More than one way back
-      Latin    Name     ID  Also reads as
-      Qialy    Қиялы    3   perhaps another spelling with ъ or ь
-      Podiezd  Подъезд  1   perhaps another spelling with ъ or ь
-      Tobol    Тоболь   2   Тобол
-
-      Held for review
-      Name    ID  Reason
-      Аяқ     4   unmapped я (U+044F CYRILLIC SMALL LETTER YA)
-      Қиятас  5   unmapped с (U+0441 CYRILLIC SMALL LETTER ES)
-      Қиятая  6   unmapped я (U+044F CYRILLIC SMALL LETTER YA)
-
-      """
-  })
-}
-
 test "a name is reversible if groups rule out its other readings" with scenarios {
   with_samples(() => {
     write_table(
@@ -681,68 +554,6 @@ test "a marked row that's repeated or dropped is refused" with scenarios {
     write_table("a.txt", "E e, L l, Y y", "^е ye, е e, л l, ь y, ь$ (dropped)")
     expect whole_report("Ель", "a.txt")
       == refusal("a.txt:11: ь$ can't be dropped, since it isn't one unmarked letter")
-  })
-}
-
-test "a mistyped (dropped) is refused" with scenarios {
-  with_samples(() => {
-    advice = "isn't a spelling: to drop a letter, write (dropped)"
-    write_basic_table("a.txt", "ъ (dropped), ь (droped)")
-    expect whole_report("Тараз", "a.txt") == refusal_at("a.txt", "ь (droped)", "(droped) {advice}")
-    write_basic_table("a.txt", "ъ dropped, ь (dropped)")
-    expect whole_report("Тараз", "a.txt") == refusal_at("a.txt", "ъ dropped", "dropped {advice}")
-  })
-}
-
-test "a small letter is refused as an all-caps form, though it isn't listed" with scenarios {
-  with_samples(() => {
-    write_basic_table("a.txt", letters: basic_letters.replace("Ñ ñ", "Ñ ñ ŋ"))
-    expect whole_report("ЖАҢАӨЗЕН", "a.txt")
-      == refusal_at("a.txt", "Ñ ñ ŋ", "ŋ isn't an all-caps form of Ñ")
-    write_file("b.txt", text_2021.replace("Ş ş", "Ş ş x"))
-    expect whole_report("ШУ", "b.txt")
-      == refusal_at("b.txt", "Ş ş x", "x isn't an all-caps form of Ş")
-  })
-}
-
-test "a digraph is refused if the pairs give it a small letter among capitals" with scenarios {
-  with_samples(() => {
-    write_basic_table("a.txt", letters: basic_letters.replace("C c", "Ch c, Sc sc"))
-    expect whole_report("Тараз", "a.txt")
-      == refusal_at("a.txt", "Sc sc", "Sc needs its all-caps form, since the pairs give SCh")
-  })
-}
-
-test "unlisted capitals, a capital's own small letters and other words are allowed" with scenarios {
-  with_samples(() => {
-    letters = basic_letters.replace("Ñ ñ", "Ñ ñ Ŋ") + ", Sh sh Sh"
-    write_basic_table("a.txt", "ш sh, сх s-h, ь none", letters)
-    result = whole_report("ЖАҢАӨЗЕН,Жаңаөзен,Асхат,Тоболь,ШУ", "a.txt")
-    expect result.exit_code == 0
-    expect result.stdout == """
-      Comparison
-      Table  Converted  Held  Merged  Reversible  Not reversible  Moved  To refile
-      a.txt          5     0       0           4               1      0          0
-
-      == a.txt ==
-
-      Index
-      No.  Was  Latin      Name      ID  Notes
-        1    1  As-hat     Асхат     3   reversible
-        2    2  JAŊAÖZEN   ЖАҢАӨЗЕН  1   reversible
-        3    3  Jañaözen   Жаңаөзен  2   reversible
-        4    4  Tobolnone  Тоболь    4   ambiguous
-        5    5  ShU        ШУ        5   reversible
-
-      Collisions: none
-
-      More than one way back
-      Latin      Name    ID  Also reads as
-      Tobolnone  Тоболь  4   Тоболноне
-
-      Held for review: none
-
-      """
   })
 }
 
@@ -792,42 +603,6 @@ test "the Comparison's Table column fits a long path" with scenarios {
       Held for review
       Name    ID  Reason
       Ұлытау  4   unmapped Ұ (U+04B0 CYRILLIC CAPITAL LETTER STRAIGHT U WITH STROKE)
-
-      """
-  })
-}
-
-test "a way back that needs a dropped letter is only said to be possible" with scenarios {
-  with_samples(() => {
-    write_basic_table("a.txt", "х h, ш sh, сх s-h, ^шу$ chw, ъ (dropped), ь (dropped)")
-    result = whole_report("Шу,Ашат,Асьхат", "a.txt")
-    expect result.exit_code == 0
-    expect result.stdout == """
-      Comparison
-      Table  Converted  Held  Merged  Reversible  Not reversible  Moved  To refile
-      a.txt          3     0       2           0               3      0          0
-      a.txt drops ъ and ь, so no name is reversible. For 2 names, that is the only doubt.
-
-      == a.txt ==
-
-      Index
-      No.  Was  Latin  Name    ID  Notes
-        1    1  Ashat  Асьхат  3   loses a letter, merges
-        2    2  Ashat  Ашат    2   could hide a letter, merges
-        3    3  Chw    Шу      1   could hide a letter
-
-      Collisions
-      Latin  Name    ID
-      Ashat  Асьхат  3
-             Ашат    2
-
-      More than one way back
-      Latin  Name    ID  Also reads as
-      Ashat  Асьхат  3   Ашат
-      Ashat  Ашат    2   perhaps another spelling with ъ or ь
-      Chw    Шу      1   perhaps another spelling with ъ or ь
-
-      Held for review: none
 
       """
   })
