@@ -1,5 +1,7 @@
+import ./samples { converted, proposed, with_rows }
+
 // Takes rows such as "Шш/sh/Sh/SH". A space is kept as it is.
-fn table_of(rows: Str) -> Table {
+pub fn table_of(rows: Str) -> Table {
   var cases = Map<Char, Case>()
   var spellings: List<Spelling> = [Spelling { letters: [' '], latin: " " }]
   for row in rows.words() {
@@ -15,9 +17,9 @@ fn table_of(rows: Str) -> Table {
   Table(cases, spellings)
 }
 
-const digraphs = "Сс/s/S/S Уу/u/U/U Хх/h/H/H Шш/sh/Sh/SH"
+pub const digraphs = "Сс/s/S/S Уу/u/U/U Хх/h/H/H Шш/sh/Sh/SH"
 
-fn latin(rows: Str, name: Str) -> Text? { table_of(rows).convert(name.char_list()) }
+pub fn latin(rows: Str, name: Str) -> Text? { table_of(rows).convert(name.char_list()) }
 
 test "a digraph is all capitals only among capitals" {
   expect latin(digraphs, "шу Шу ШУ УШ УШу") == "shu Shu SHU USH UShu"
@@ -31,67 +33,31 @@ test "a name with an unmapped character isn't converted" {
 
 test "a dropped letter is mapped" { expect latin("{digraphs} Ьь///", "Шьу") == "Shu" }
 
-fn verdict(rows: Str, name: Str) -> Reversibility {
-  table_of(rows).reversibility(name.char_list(), latin(rows, name) else panic("it's mapped"))
+test "the longest group that fits at the next letter is used" {
+  text = with_rows("а a, б b, д d, аб e, абб f, бдд g")
+  expect converted(text, "аб абб аббб абдд бдд а-б") == "e f fb edd g a-b"
 }
 
-test "a digraph that two letters also make has two ways back" {
-  expect verdict(digraphs, "Шу") == :ambiguous
-  expect table_of(digraphs).ways_back("Shu", 9) == ["Сху".char_list(), "Шу".char_list()]
-  expect table_of(digraphs).ways_back("SHU", 9) == ["СХУ".char_list(), "ШУ".char_list()]
-  expect verdict(digraphs, "Су") == :reversible
+test "among equals, both marks come first, then ^, then $, then neither" {
+  expect converted(with_rows("а a, а$ b, ^а d, ^а$ e"), "а ааа") == "e dab"
 }
 
-test "a digraph that nothing else makes is reversible" {
-  expect verdict("Сс/s/S/S Уу/u/U/U Шш/sh/Sh/SH", each("Шу", "ШУ")) == :reversible
+test "^ beats $, but a longer row beats both" {
+  expect converted(with_rows("а$ b, ^а d, аа f"), "а аа ааа") == "d f fb"
 }
 
-test "two letters that share a capital are ambiguous only as capitals" {
-  expect verdict("Іі/i/I/I Ии/ı/I/I", "Іи") == :ambiguous
-  expect verdict("Іі/i/I/I Ии/ı/I/I", "іи") == :reversible
+test "a letter is only unmapped where no row fits" {
+  table = proposed(with_rows("а a, қ q, ия ia")).table
+  expect table.convert("Қия".char_list()) == "Qia"
+  expect table.unmapped("Қияаяиия".char_list()) == ['я', 'и']
+
+  // A source letter with no row is still a capital, but a Latin one isn't.
+  expect table.unmapped("СИя".char_list()) == ['С', 'И', 'я']
+  expect table.unmapped("ZИя".char_list()) == ['Z']
 }
 
-test "a spelling with no capital doesn't say whether its source was one" {
-  expect verdict("Сс/s/S/S Ьь/'/'/'", "Сь") == :ambiguous
-}
-
-test "no name is reversible if the table drops a letter" {
-  expect verdict("{digraphs} Ьь///", "Сьу") == :loses_letter
-  expect verdict("{digraphs} Ьь///", "Шу") == :ambiguous
-  expect verdict("{digraphs} Ьь///", "Су") == :could_hide_letter
-}
-
-// Every name of at most three of these letters.
-fn short_names(letters: Str) -> List<Text> {
-  var names: List<Text> = [""]
-  for _ in 0..3 {
-    names = [""] + names.flat_map(name => letters.char_list().map(letter => "{name}{letter}"))
-  }
-
-  names
-}
-
-const choices: List<Text> = ["a/A/A", "b/B/B", "ab/Ab/AB", "aa/Aa/AA", "ı/A/A", "'/'/'"]
-
-// Nothing is dropped, so a Latin text of three characters has no source that's longer.
-test "the ways back agree with converting every short name" {
-  table = table_of("Бб/{each(choices)} Гг/{each(choices)} Дд/{each(choices)}")
-  sources = short_names("БбГгДд")
-    .group_by(name => table.convert(name.char_list()) else panic("it's mapped"))
-  for written, names in sources {
-    is_reversible = table.reversibility(names[0].char_list(), written) is :reversible
-    if is_reversible { expect names.size == 1 }
-    if written.char_count() > 3 { continue }
-    expect is_reversible == (names.size == 1)
-    expect table.ways_back(written, 1000).sorted() == names.map(name => name.char_list()).sorted()
-  }
-}
-
-test "a text with 2^5000 ways back stops at the limit" {
-  expect table_of("Ии/i/I/I Йй/i/I/I").ways_back("i".repeat(5000), 3).size == 3
-}
-
-test "2^5000 guesses that only fail at the last letter don't hold up the search" {
-  table = table_of("Бб/b/B/B Вв/ba/Ba/BA Гг/aa/Aa/AA Дд/aa/Aa/AA")
-  expect table.ways_back("Ba" + "aa".repeat(5000), 1) == [("В" + "г".repeat(5000)).char_list()]
+test "a space or a sign ends a word, but a dropped or unmapped letter doesn't" {
+  table = proposed(with_rows("е e, ^е ye, й$ y, ь (dropped)")).table
+  expect table.convert("е-е ей2е ье".char_list()) == "ye-ye yey2ye e"
+  expect table.unmapped("йь йс йz".char_list()) == ['й', 'й', 'с', 'z']
 }
