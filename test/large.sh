@@ -3,12 +3,17 @@
 # 2^100,000 readings or more.
 set -eu
 samples=$(dirname "$0")/../samples
+table_2021=$samples/2021.txt
 
-# Prints how many names were converted, held and merged, by the given table or else that of 2021.
+# Takes a register, a table and any options. Saves the report in the file report, and prints how
+# many names were converted, held and merged.
 totals() {
-  "$PROGRAM" --source "$samples/kazakh.txt" "$1" "${2:-$samples/2021.txt}" > report
-  awk 'NR == 3 { print $(NF - 6), $(NF - 5), $(NF - 4) }' report
+  "$PROGRAM" --source "$samples/kazakh.txt" "$@" > report || return
+  # They're the first of the seven numbers that end the row under the Comparison's headings.
+  awk '/^Table / { getline; print $(NF - 6), $(NF - 5), $(NF - 4); exit }' report
 }
+
+line_under_region() { sed -n '/^Region: /{n;p;}' report; }
 
 python3 -X utf8 - > many.csv <<'END'
 import itertools
@@ -18,7 +23,7 @@ for letters in itertools.product("аәбгғдежзийкқлмнңоөя", rep
 END
 
 # Of the 20^4 names, 19^4 have no я. All but 17^4 of those have и or й, and so merge with another.
-test "$(totals many.csv)" = "130321 29679 46800"
+test "$(totals many.csv "$table_2021")" = "130321 29679 46800"
 
 # The same names, in a region for each first letter. Of the 19^3 in И that have no я, each merges
 # with one in Й, so its collisions are listed with as many places again.
@@ -27,11 +32,12 @@ print("name,region")
 for name in open("many.csv").read().splitlines()[1:]:
     print(f"{name},{name[0]}")
 END
-"$PROGRAM" --source "$samples/kazakh.txt" --region И regions.csv "$samples/2021.txt" > report
-test "$(awk 'NR == 5 { print $(NF - 6), $(NF - 5), $(NF - 4) }' report)" = "6859 1141 6859"
+test "$(totals regions.csv "$table_2021" --region И)" = "6859 1141 6859"
+test "$(line_under_region)" = ""
 test "$(sed -n '/^Collisions/,/^More/p' report | grep -c ауылы)" = 13718
 
-# Again with untidy cells. The 8,000 in Ә are blank, and those in Б have a Latin o.
+# Again with untidy cells. The 8,000 in Ә are blank, and those in Б have a Latin o. The first of
+# them follows the headings and the 8,000 in А.
 python3 -X utf8 - > untidy.csv <<'END'
 print("name,region")
 for at, name in enumerate(open("many.csv").read().splitlines()[1:]):
@@ -39,16 +45,15 @@ for at, name in enumerate(open("many.csv").read().splitlines()[1:]):
     cell = {"Ә": "", "Б": "Б \u006fблысы"}.get(name[0], f"{name[0]}{spaces}облысы")
     print(f"{name},{cell}")
 END
-"$PROGRAM" --source "$samples/kazakh.txt" --region "И облысы" untidy.csv "$samples/2021.txt" > report
-test "$(sed -n 2p report)" = "Places with an unclear region: 16000 (the first is line 8002)"
-test "$(awk 'NR == 6 { print $(NF - 6), $(NF - 5), $(NF - 4) }' report)" = "6859 1141 6859"
+test "$(totals untidy.csv "$table_2021" --region "И облысы")" = "6859 1141 6859"
+test "$(line_under_region)" = "Places with an unclear region: 16000 (the first is line 8002)"
 
 python3 -X utf8 -c 'print("name\n" + "ший" * 60000)' > long.csv
-test "$(totals long.csv)" = "1 0 0"
+test "$(totals long.csv "$table_2021")" = "1 0 0"
 grep -q '| and more$' report
 
 # With groups and marks, on the same register. я now has a row, so no name is held.
-{ cat "$samples/2021.txt"; printf '%s\n' 'я ya' 'ия iıa' '^е ye' 'ий$ y' 'йа ua' 'йайа f'; } > groups.txt
+{ cat "$table_2021"; printf '%s\n' 'я ya' 'ия iıa' '^е ye' 'ий$ y' 'йа ua' 'йайа f'; } > groups.txt
 test "$(totals many.csv groups.txt | cut -d ' ' -f 1,2)" = "160000 0"
 test "$(totals long.csv groups.txt)" = "1 0 0"
 grep -q '| and more$' report
