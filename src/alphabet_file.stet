@@ -1,5 +1,5 @@
 // Reads a file's letter order and capitalization pairs.
-import unicode
+import ./all_caps { adds_no_small_letter }
 import ./alphabet { Alphabet, Letter }
 import ./characters { Kind, UnicodeData }
 import ./sections { Invalid, Row }
@@ -111,27 +111,25 @@ pub fn read_source(text: Str) -> Source {
   Source { signs, letters }
 }
 
-// Whether it's given or follows from the pairs, an all-caps form has no small letter that its
-// capital lacks.
-spec fn adds_no_small_letter(all_caps: Str, capital: Str) -> Bool {
-  every character in all_caps.char_list() {
-    if unicode.is_lower(character) { capital.contains("{character}") }
-  }
-}
-
-// The source's signs come first. If one is a letter here, it's filed where this alphabet puts it.
+// The alphabet has the source's signs, and then the rows' letters in order. A sign that's also one
+// of those letters is only filed where its row puts it.
 pub spec fn is_latin_of(alphabet: Alphabet, rows: [Row], source: Source) -> Bool {
   letters = alphabet.letters.last_items(rows.filter(row => row.section is :letters).size)
   signs = source.signs.filter(sign => not letters.any(letter => letter.small == sign.small))
-  are_letters_of(letters, rows)
-    and alphabet.letters == signs + letters
-    and every forms in alphabet.written.last_items(letters.size) {
-      adds_no_small_letter(forms.all_caps, forms.capitalized)
-    }
+  are_letters_of(letters, rows) and alphabet.letters == signs + letters
+}
+
+// None of the rows' letters has an all-caps form that adds a small letter to its capital.
+pub spec fn has_valid_all_caps(alphabet: Alphabet, rows: [Row]) -> Bool {
+  every forms in alphabet.written.last_items(rows.filter(row => row.section is :letters).size) {
+    adds_no_small_letter(forms.all_caps, forms.capitalized)
+  }
 }
 
 pub fn read_latin(rows: [Row], source: Source) -> Alphabet {
-  claim if succeeds { is_latin_of(result, rows, source) }
+  claim if succeeds {
+    is_latin_of(result, rows, source) and has_valid_all_caps(result, rows)
+  }
 
   letters = read_letters(rows, :latin_letter)
   signs = source.signs.filter(sign => not letters.any(letter => letter.small == sign.small))
@@ -142,50 +140,11 @@ pub fn read_latin(rows: [Row], source: Source) -> Alphabet {
       adds_no_small_letter(forms.all_caps, forms.capitalized)
     }
 
-    mistake = all_caps_mistake(letters[at], written[at].all_caps, letters)
+    mistake = all_caps.mistake(letters[at], written[at].all_caps, letters)
     if mistake is some(message) { fail row.invalid(message) }
   }
 
   alphabet
-}
-
-// Either the row or the other pairs have to say how a letter is written among capitals.
-fn all_caps_mistake(letter: Letter, form: Str, letters: [Letter]) -> Text? {
-  claim if result is none { adds_no_small_letter(form, letter.capital) }
-
-  added = form.char_list().filter(character => not letter.capital.contains("{character}"))
-  adds_small = added.any(character => has_small_letter(character))
-  if letter.all_caps is not none {
-    is_valid = not adds_small and added.all(character => may_be_capital(character, letters))
-    return if is_valid { none } else { "{form} isn't an all-caps form of {letter.capital}" }
-  }
-
-  if adds_small {
-    return "{letter.capital} needs its all-caps form, since the pairs give {form}"
-  }
-
-  if not letter.has_capital() { return none }
-  unpaired = try letter.capital.char_list().first_where(character => {
-    letter.small.contains("{character}")
-      and UnicodeData.look_up(character).kind is :latin
-      and not letters.any(other => other.small == "{character}")
-  })
-
-  "{letter.capital} needs its all-caps form, since no pair gives the capital of {unpaired}"
-}
-
-// A titlecase character, such as ǅ, is a capital and a small letter in one.
-fn has_small_letter(character: Char) -> Bool {
-  unicode.is_lower(character) or unicode.category(character) is :titlecase_letter
-}
-
-// A character is also small if some letter has it, and that letter's capital doesn't.
-fn may_be_capital(character: Char, letters: [Letter]) -> Bool {
-  alone = "{character}"
-  UnicodeData.look_up(character).kind is :latin | :mark
-    and not letters.any(
-      letter => letter.small.contains(alone) and not letter.capital.contains(alone)
-    )
 }
 
 fn read_signs(rows: [Row]) -> List<Letter> {

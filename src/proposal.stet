@@ -102,6 +102,7 @@ pub fn Proposal.read(text: Str, source: Source) -> Proposal {
     any sections.read(from, _) returned rows {
       from == text
         and alphabet_file.is_latin_of(result.alphabet, rows, source)
+        and alphabet_file.has_valid_all_caps(result.alphabet, rows)
         and result.adds_nothing(rows, source)
         and result.omits_nothing(rows, source)
     }
