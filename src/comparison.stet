@@ -1,6 +1,7 @@
 // The Comparison, which sets the proposals' numbers side by side.
 import ./collisions
 import ./columns { Column, left, right }
+import ./dropping
 import ./extract
 import ./report { Report }
 
@@ -51,9 +52,9 @@ fn totals(report: Report) -> List<Text> {
 }
 
 fn note_on_dropped(report: Report) -> Text? {
-  dropped = report.extract.whole.proposal.dropped_letters()
-  if dropped.is_empty() { return none }
+  table = report.extract.whole.proposal.table
+  if not table.drops_letters() { return none }
   only_doubt = report.extract.count_with_verdict(:could_hide_letter)
-  "{report.title} drops {dropped.join(" and ")}, so no name is reversible. "
+  "{report.title} drops {dropping.name_letters(table, "and")}, so no name is reversible. "
     + "For {only_doubt.with_noun("name", "names")}, that is the only doubt.\n"
 }

@@ -1,18 +1,21 @@
 // A conversion table, which spells a name in Latin from left to right.
 part ways_back, proofs/conversion
 
+import ./dropping
 import ./spelling { Case, Spelling }
 
 pub type Table {
   pub readonly cases: Map<Char, Case>,  // For each letter of the source alphabet.
   // Each is known by its number, which is its position here.
   pub readonly spellings: List<Spelling>,
+  pub readonly dropped: List<Char>,  // Both the small letters and their capitals.
   by_first_letter: Map<Char, List<Int>>,
-  by_first_byte: Map<u8?, List<Int>>,  // Of the Latin, so the dropped letters are under none.
+  by_first_byte: Map<u8?, List<Int>>,  // Of the Latin, if it has one.
 }
   claim every j, later in @spellings {
     every i in 0..j { not later.beats(@spellings[i]) }
   }
+  claim (@dropped.size == 0) == every spelling in @spellings { spelling.latin.size > 0 }
   claim is_index(@by_first_letter, @spellings.map(spelling => spelling.letters[0]))
   claim is_index(@by_first_byte, @spellings.map(spelling => spelling.latin.get(0)))
 
@@ -22,6 +25,7 @@ pub fn Table.new(cases: Map<Char, Case>, spellings: [Spelling]) -> Table {
   ranked = spellings.sorted_by(spelling => spelling.rank())
   Table {
     cases,
+    dropped: dropping.letters_dropped_by(ranked),
     by_first_letter: index_of(ranked.map(spelling => spelling.letters[0])),
     by_first_byte: index_of(ranked.map(spelling => spelling.latin.get(0))),
     spellings: ranked,
@@ -49,6 +53,12 @@ fn index_of<K: Key + Copy>(keys: [K]) -> Map<K, List<Int>> {
   }
 
   index
+}
+
+pub fn Table.drops_letters(self) -> Bool {
+  claim result == any spelling in @spellings { spelling.latin.size == 0 }
+
+  not @dropped.is_empty()
 }
 
 pub fn Table.case_of(self, character: Char) -> Case {

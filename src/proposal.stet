@@ -128,13 +128,6 @@ pub fn Proposal.read(text: Str, source: Source) -> Proposal {
   }
 }
 
-pub fn Proposal.dropped_letters(self) -> List<Text> {
-  @table.spellings.filter_map(spelling => {
-    letter = spelling.letters[0]
-    if spelling.is_dropped() and @table.case_of(letter) is not :capital { "{letter}" } else { none }
-  })
-}
-
 // Returns them in the source alphabet's order, so that the rows' order can't show in a report.
 fn read_rules(rows: [Row], source: Source, alphabet: Alphabet) -> List<Rule> {
   claim if succeeds {

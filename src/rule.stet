@@ -2,11 +2,9 @@
 import ./alphabet { Alphabet, Forms }
 import ./alphabet_file { Source, only_character }
 import ./characters
+import ./dropping
 import ./sections { Row }
 import ./spelling { Letters, Marks, Spelling }
-
-// Dropping a letter has to be asked for, so that a row that was left unfinished can't lose one.
-const dropped = "(dropped)"
 
 const max_letters = 4
 
@@ -15,6 +13,8 @@ pub data Rule { left: LeftSide, latin: Forms }
 // A letter that has no capital stands for itself among the `capitals`.
 pub data LeftSide { small: Letters, capitals: Letters, marks: Marks }
   where capitals.size == small.size
+
+pub fn LeftSide.is_one_unmarked_letter(self) -> Bool { @small.size == 1 and @marks == Marks {} }
 
 spec fn LeftSide.is_read_from(self, word: [Char], source: Source) -> Bool {
   start: [Char] = if @marks.starts_word { ['^'] } else { [] }
@@ -50,34 +50,23 @@ fn LeftSide.read(word: Str, row: Row, source: Source) -> LeftSide {
 pub spec fn Rule.is_read_from(self, row: Row, source: Source, alphabet: Alphabet) -> Bool {
   row.words is [cyrillic, latin]
     and @left.is_read_from(cyrillic.char_list(), source)
-    and alphabet.gives(if latin == dropped { "" } else { latin }, @latin)
+    and alphabet.gives(if latin == dropping.keyword { "" } else { latin }, @latin)
     and alphabet.can_write_each(@latin)
 }
 
 pub fn Rule.read(row: Row, source: Source, alphabet: Alphabet) -> Rule {
   claim if succeeds { result.is_read_from(row, source, alphabet) }
 
-  [cyrillic, latin] = row.words
-    else fail row.invalid("expected a small Cyrillic letter, and then its spelling or {dropped}")
+  [cyrillic, word] = row.words else fail row.invalid(
+    "expected a small Cyrillic letter, and then its spelling or {dropping.keyword}"
+  )
 
   left = LeftSide.read(cyrillic, row, source)
-  if latin == dropped and cyrillic.char_count() > 1 {
-    fail row.invalid("{cyrillic} can't be dropped, since it isn't one unmarked letter")
-  }
-
-  if is_mistyped_drop(latin) {
-    fail row.invalid("{latin} isn't a spelling: to drop a letter, write {dropped}")
-  }
-
-  forms = alphabet.forms(if latin == dropped { "" } else { latin })
+  latin = if dropping.is_asked_for(row, left) { "" } else { word }
+  forms = alphabet.forms(latin)
     else fail row.invalid("{identify(latin)} isn't written in this alphabet's small letters")
 
   Rule { left, latin: forms }
-}
-
-// Brackets may be signs, so an alphabet can often write these words.
-fn is_mistyped_drop(latin: Str) -> Bool {
-  latin != dropped and (latin.has('(') or latin.has(')') or latin == "dropped")
 }
 
 fn identify(word: Str) -> Text {

@@ -49,12 +49,6 @@ pub fn Table.reversibility(self, name: [Char], latin: Str) -> Reversibility {
   if drops { :could_hide_letter } else { :reversible }
 }
 
-fn Table.drops_letters(self) -> Bool {
-  claim result == any spelling in @spellings { spelling.latin.size == 0 }
-
-  @by_first_byte.has(none)
-}
-
 // No other source spelling, in the register or out of it, converts to a reversible name's Latin.
 pub proof fn reversible_has_one_source(table: Table, name: [Char], other: [Char]) {
   claim if table.convert(name) is some(latin)

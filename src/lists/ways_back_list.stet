@@ -1,6 +1,7 @@
 // The names with more than one way back, and what else their Latin reads as.
 import ../columns { left }
 import ../conversion { Table }
+import ../dropping
 import ../extract { Extract, Listing }
 import ../impact { Entry }
 
@@ -19,8 +20,8 @@ fn ways_back_rows(extract: Extract, max_ways: WayCount) -> List<List<Text>> {
   claim result.map(row => row.first_items(3))
     == extract.index.flat_map(listing => cells_if_doubted(listing, extract))
 
-  proposal = extract.whole.proposal
-  dropped = proposal.dropped_letters().join(" or ")
+  table = extract.whole.proposal.table
+  dropped = dropping.name_letters(table, "or")
   var rows = List<List<Text>>()
   for at, listing in extract.index {
     invariant rows.map(row => row.first_items(3))
@@ -28,8 +29,7 @@ fn ways_back_rows(extract: Extract, max_ways: WayCount) -> List<List<Text>> {
 
     entry = extract.entry(listing)
     if entry.reversibility is :reversible { continue }
-    others = other_ways_back(entry, proposal.table, max_ways)
-      else "perhaps another spelling with {dropped}"
+    others = other_ways_back(entry, table, max_ways) else "perhaps another spelling with {dropped}"
     rows.push([entry.latin, entry.place.name, entry.place.id, others])
   }
 
