@@ -4,14 +4,14 @@ import ./impact { Entry }
 // Whether a different name has the same Latin spelling.
 pub spec fn merges(entry: Entry, entries: [Entry]) -> Bool {
   any other in entries {
-    other.new_name() == entry.new_name() and other.place.name != entry.place.name
+    other.trimmed_latin() == entry.trimmed_latin() and other.place.name != entry.place.name
   }
 }
 
 // It's all the entries with one Latin spelling, once each, and they merge.
 spec fn is_collision(group: [Entry], entries: [Entry]) -> Bool {
   group.size > 0
-    and group == entries.filter(entry => entry.new_name() == group[0].new_name())
+    and group == entries.filter(entry => entry.trimmed_latin() == group[0].trimmed_latin())
     and merges(group[0], entries)
 }
 
@@ -19,17 +19,18 @@ spec fn is_collision(group: [Entry], entries: [Entry]) -> Bool {
 pub spec fn are_collisions(groups: [List<Entry>], entries: [Entry]) -> Bool {
   (every group in groups { is_collision(group, entries) })
     and (every j in 0..groups.size {
-      every i in 0..j { groups[i][0].new_name() != groups[j][0].new_name() }
+      every i in 0..j { groups[i][0].trimmed_latin() != groups[j][0].trimmed_latin() }
     })
     and (every entry in entries {
-      merges(entry, entries) == any group in groups { group[0].new_name() == entry.new_name() }
+      merges(entry, entries)
+        == any group in groups { group[0].trimmed_latin() == entry.trimmed_latin() }
     })
     and groups.sum(group => group.size) == entries.count(entry => merges(entry, entries))
 }
 
 pub proof fn group_is_whole(group: [Entry], entries: [Entry], member: Entry) {
   require is_collision(group, entries), entries.has(member)
-  claim if member.new_name() == group[0].new_name() { group.has(member) }
+  claim if member.trimmed_latin() == group[0].trimmed_latin() { group.has(member) }
 }
 
 // Returns each group of entries in which different names have the same Latin spelling.
@@ -39,7 +40,7 @@ pub fn find(entries: [Entry]) -> List<List<Entry>> {
   // Distinct names that become identical are always reported together.
   claim every one in entries {
     every other in entries {
-      if one.new_name() == other.new_name() and one.place.name != other.place.name {
+      if one.trimmed_latin() == other.trimmed_latin() and one.place.name != other.place.name {
         any group in result { group.has(one) and group.has(other) }
       }
     }
@@ -48,18 +49,19 @@ pub fn find(entries: [Entry]) -> List<List<Entry>> {
   // Nothing else is reported. Two villages that already share a name haven't merged.
   claim every group in result {
     (every entry in group {
-      entries.has(entry) and entry.new_name() == group[0].new_name()
+      entries.has(entry) and entry.trimmed_latin() == group[0].trimmed_latin()
     }) and any entry in group { entry.place.name != group[0].place.name }
   }
 
-  by_name = entries.group_by(entry => copy entry.new_name())
+  by_name = entries.group_by(entry => copy entry.trimmed_latin())
   groups = by_name.values()
   prove every group in groups {
-    group.size > 0 and group == entries.filter(entry => entry.new_name() == group[0].new_name())
+    group.size > 0
+      and group == entries.filter(entry => entry.trimmed_latin() == group[0].trimmed_latin())
   }
 
   prove every j in 0..groups.size {
-    every i in 0..j { groups[i][0].new_name() != groups[j][0].new_name() }
+    every i in 0..j { groups[i][0].trimmed_latin() != groups[j][0].trimmed_latin() }
   }
 
   prove every group in groups {
@@ -68,7 +70,7 @@ pub fn find(entries: [Entry]) -> List<List<Entry>> {
 
   proof sum_by_groups(
     entries,
-    entry => copy entry.new_name(),
+    entry => copy entry.trimmed_latin(),
     by_name,
     entry => Int(merges(entry, entries)),
   )
@@ -81,7 +83,7 @@ pub fn find(entries: [Entry]) -> List<List<Entry>> {
   prove found.sum(group => group.size) == entries.count(entry => merges(entry, entries))
   prove every group in found { is_collision(group, entries) }
   prove every j in 0..found.size {
-    every i in 0..j { found[i][0].new_name() != found[j][0].new_name() }
+    every i in 0..j { found[i][0].trimmed_latin() != found[j][0].trimmed_latin() }
   }
 
   found

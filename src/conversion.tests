@@ -9,8 +9,8 @@ pub fn table_of(rows: Str) -> Table {
     letters = pair.char_list()
     cases[letters[0]] = :capital
     cases[letters[1]] = :small
-    spellings.push(Spelling { letters: [letters[0]], latin: usual, form: :capitalized })
-    spellings.push(Spelling { letters: [letters[0]], latin: among_capitals, form: :all_caps })
+    spellings.push(Spelling { letters: [letters[0]], latin: usual, usage: :capitalized })
+    spellings.push(Spelling { letters: [letters[0]], latin: among_capitals, usage: :all_caps })
     spellings.push(Spelling { letters: [letters[1]], latin: small })
   }
 

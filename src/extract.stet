@@ -64,7 +64,7 @@ fn listings(whole: Impact, region: Text?, groups: [List<Entry>], marks: [Bool]) 
   claim result.map(listing => Int(listing.position)) == positions_in(region, whole)
   claim every listing in result { listing.is_true_of(whole, marks) }
 
-  merged = Set.of(groups.map(group => copy group[0].new_name()))
+  merged = Set.of(groups.map(group => copy group[0].trimmed_latin()))
   var index = List<Listing>()
   for position, was in whole.index {
     invariant index.map(listing => Int(listing.position))
@@ -72,7 +72,7 @@ fn listings(whole: Impact, region: Text?, groups: [List<Entry>], marks: [Bool]) 
 
     entry = whole.entries[was]
     if not covers(region, entry.place) { continue }
-    merges = merged.has(entry.new_name())
+    merges = merged.has(entry.trimmed_latin())
     index.push(Listing { position, was, merges, is_refiled: marks[position] })
   }
 
@@ -145,10 +145,10 @@ pub spec fn Extract.indexed(self) -> [Entry] { @index.map(listing => @whole.entr
 pub proof fn no_collision_is_parted(extract: Extract, own: Entry, other: Entry) {
   require extract.whole.entries.has(own), extract.whole.entries.has(other)
   require covers(extract.region, own.place)
-  require own.new_name() == other.new_name(), own.place.name != other.place.name
+  require own.trimmed_latin() == other.trimmed_latin(), own.place.name != other.place.name
   claim any group in extract.collisions { group.has(own) and group.has(other) }
 
-  if extract.all_collisions.first_where(group => group[0].new_name() == own.new_name())
+  if extract.all_collisions.first_where(group => group[0].trimmed_latin() == own.trimmed_latin())
       is some(group) {
     collisions.group_is_whole(group, extract.whole.entries, own)
   }

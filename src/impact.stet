@@ -7,7 +7,7 @@ import ./register { Place }
 pub data Entry { place: Place, latin: Text, sort_key: List<Int>, reversibility: Reversibility }
 
 // Spaces around a name don't count, and a word that's dropped whole can leave one there.
-pub fn Entry.new_name(self) -> Str {
+pub fn Entry.trimmed_latin(self) -> Str {
   // The claims on collisions call this, so a change here would otherwise change them too.
   claim @latin.contains(result) and not result.starts_with(" ") and not result.ends_with(" ")
   claim result.bytes.filter(byte => byte > ' ') == @latin.bytes.filter(byte => byte > ' ')

@@ -84,8 +84,8 @@ pub spec fn Rule.gives(self, spelling: Spelling) -> Bool {
   is_all_caps =
     capitals != small and spelling.letters == capitals and spelling.latin == @latin.all_caps
   are_alike = small.size == 1 and @latin.capitalized == @latin.all_caps
-  spelling.marks == @left.marks and match spelling.form {
-    :only => is_small or (is_capitalized and are_alike)
+  spelling.marks == @left.marks and match spelling.usage {
+    :general => is_small or (is_capitalized and are_alike)
     :capitalized => is_capitalized and not are_alike
     :all_caps => is_all_caps and not are_alike
   }
@@ -102,11 +102,11 @@ pub fn Rule.spellings(self) -> List<Spelling> {
   capitalized = Spelling {
     letters: @left.capitals[..1] + @left.small[1..],
     latin: @latin.capitalized,
-    form: :capitalized,
+    usage: :capitalized,
     marks,
   }
 
-  all_caps = Spelling { letters: @left.capitals, latin: @latin.all_caps, form: :all_caps, marks }
+  all_caps = Spelling { letters: @left.capitals, latin: @latin.all_caps, usage: :all_caps, marks }
 
   if all_caps.letters == small.letters { return [small] }
   if capitalized.letters == small.letters { return [small, all_caps] }
@@ -114,5 +114,5 @@ pub fn Rule.spellings(self) -> List<Spelling> {
     return [small, capitalized, all_caps]
   }
 
-  [small, Spelling { ..capitalized, form: :only }]
+  [small, Spelling { ..capitalized, usage: :general }]
 }

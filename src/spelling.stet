@@ -5,8 +5,8 @@
 pub type Case = small | capital | caseless | gap
 
 // Which capitals a spelling is meant for.
-pub type Form =
-  | only         // It's written this way beside any letter.
+pub type Usage =
+  | general      // It's written this way beside any letter.
   | capitalized  // Ш as Sh, or Ия as Ia.
   | all_caps     // Ш as SH, or ИЯ as IA.
 
@@ -15,7 +15,12 @@ pub type Letters = List<Char> where it.size > 0
 // Whether a row has ^ before its letters, and $ after them.
 pub data Marks { starts_word: Bool = false, ends_word: Bool = false }
 
-pub data Spelling { letters: Letters, latin: Text, form: Form = :only, marks: Marks = Marks {} }
+pub data Spelling {
+  letters: Letters,
+  latin: Text,
+  usage: Usage = :general,
+  marks: Marks = Marks {},
+}
 
 pub fn Spelling.is_dropped(self) -> Bool { @latin.is_empty() }
 
@@ -25,14 +30,14 @@ pub fn Spelling.is_group(self) -> Bool { @letters.size > 1 }
 pub spec fn Spelling.allows(self, before: Case, after: Case) -> Bool {
   if @marks.starts_word and before is not :gap { return false }
   if @marks.ends_word and after is not :gap { return false }
-  if @form is :only { return true }
+  if @usage is :general { return true }
 
   // Ия can't have a capital beside it, and ИЯ can't have a small letter.
-  barred: Case = if @form is :capitalized { :capital } else { :small }
+  barred: Case = if @usage is :capitalized { :capital } else { :small }
   if @letters.size > 1 { return before != barred and after != barred }
 
   // It's SH if a capital follows, or if one comes before and no small letter follows. Else it's Sh.
-  (@form is :all_caps) == (after is :capital or (before is :capital and after is not :small))
+  (@usage is :all_caps) == (after is :capital or (before is :capital and after is not :small))
 }
 
 pub fn Spelling.suits(self, before: Case, after: Case) -> Bool {
@@ -40,8 +45,8 @@ pub fn Spelling.suits(self, before: Case, after: Case) -> Bool {
 
   if @marks.starts_word and before is not :gap { return false }
   if @marks.ends_word and after is not :gap { return false }
-  match @form {
-    :only => true
+  match @usage {
+    :general => true
     :capitalized if @is_group() => before is not :capital and after is not :capital
     :all_caps if @is_group() => before is not :small and after is not :small
     :capitalized => not is_among_capitals(before, after)
@@ -59,7 +64,7 @@ fn is_among_capitals(before: Case, after: Case) -> Bool {
 
 // Whether it takes more than these letters to tell if it fits at the first of them.
 pub fn Spelling.looks_past(self, letters: [Char]) -> Bool {
-  (@letters.size > letters.size or @form is not :only or @marks.ends_word)
+  (@letters.size > letters.size or @usage is not :general or @marks.ends_word)
     and @letters.starts_with(letters)
 }
 

@@ -31,7 +31,7 @@ fn collision_rows(extract: Extract) -> List<List<Text>> {
 
 // An empty cell would seem to continue the group above it.
 fn group_label(first: Entry) -> Text {
-  if first.new_name().is_empty() { "(blank)" } else { first.new_name() }
+  if first.trimmed_latin().is_empty() { "(blank)" } else { first.trimmed_latin() }
 }
 
 // What a reader takes from a row: whether a new group starts there, and the name and its id.

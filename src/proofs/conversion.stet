@@ -165,7 +165,7 @@ spec fn Table.decides(self, letters: [Char]) -> Bool {
   every spelling in @spellings {
     if letters.is_prefix_of(spelling.letters) {
       letters.size == spelling.letters.size
-        and spelling.form is :only
+        and spelling.usage is :general
         and not spelling.marks.ends_word
     }
   }
