@@ -54,9 +54,9 @@ pub fn Extract.new(take whole: Impact, region: Text? = none) -> Extract {
 
 pub fn covers(region: Text?, place: Place) -> Bool {
   // The claims call this, so a change here would otherwise change them too.
-  claim if region is some(wanted) { result == (place.region == wanted) } else { result }
+  claim if region is some(wanted) { result == (place.region == :named(wanted)) } else { result }
 
-  region is none or place.region == region
+  region is none or (place.region is :named(name) and name == region)
 }
 
 fn listings(whole: Impact, region: Text?, groups: [List<Entry>], marks: [Bool]) -> List<Listing> {

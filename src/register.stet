@@ -4,8 +4,10 @@ import unicode
 import ./characters { UnicodeData }
 import ./sections { Invalid }
 
-// It has no region if its cell is blank, or wasn't read.
-pub data Place { id: Text, name: Text, region: Text? = none } where id.size > 0
+pub data Place { id: Text, name: Text, region: RegionCell = :not_read } where id.size > 0
+
+// The column is only read if a region was asked for.
+pub type RegionCell = not_read | blank | named(Text)
 
 // Neither the spaces around a name or a region count, nor how its accents were typed.
 fn normalize(typed: Str) -> Text { UnicodeData.normalize(unicode.trim(typed)) }
@@ -27,9 +29,11 @@ pub fn read(text: Str, needs_regions: Bool = false) -> List<Place> {
 pub fn with_unclear_region(places: [Place]) -> List<Place> {
   // A register has few regions, so Python is only asked once about each.
   var is_unclear = Map<Text, Bool>()
-  places.filter(place => {
-    region = place.region else return true
-    is_unclear.get_or_insert_by(region, () => not UnicodeData.lookalikes(region).is_empty())
+  places.filter(place => match place.region {
+    :not_read => false
+    :blank => true
+    :named(region) =>
+      is_unclear.get_or_insert_by(region, () => not UnicodeData.lookalikes(region).is_empty())
   })
 }
 
@@ -57,6 +61,11 @@ fn find_region_column(columns: [Text]) -> Int {
   fail Invalid { line: none, message: "the first row needs just one column called region" }
 }
 
+fn read_region(cell: Str) -> RegionCell {
+  region = normalize_region(cell)
+  if region.is_empty() { :blank } else { :named(region) }
+}
+
 fn read_rows(text: Str, needs_regions: Bool) -> List<Place> {
   var rows = csv.reader(text, separator_of(text))
   columns = read_header(edit rows)
@@ -78,11 +87,10 @@ fn read_rows(text: Str, needs_regions: Bool) -> List<Place> {
 
     name = rows.row[name_column]
     id = if id_column is some(at) { unicode.trim(rows.row[at]) } else { "" }
-    region = if region_column is some(at) { normalize_region(rows.row[at]) } else { "" }
     places.push(Place {
       id: if id.is_empty() { "line {rows.line}" } else { id },
       name: normalize(name),
-      region: if region.is_empty() { none } else { region },
+      region: if region_column is some(at) { read_region(rows.row[at]) } else { :not_read },
     })
   }
 

@@ -59,18 +59,27 @@ test "a damaged register is refused" {
   expect read("id,name\n1,\"Шу") fails Invalid { line: some(2), .. }
 }
 
-fn regions(text: Str) -> List<Text?> { read(text, needs_regions: true).map(place => place.region) }
+fn regions(text: Str) -> List<RegionCell> {
+  read(text, needs_regions: true).map(place => place.region)
+}
 
 test "a region's heading and cell are read as a name's are" {
-  expect regions("name; REGION\u{a0}\nШу;\u{a0}Абаи\u{306} \nІле;абай") == ["Абай", "абай"]
+  expect regions("name; REGION\u{a0}\nШу;\u{a0}Абаи\u{306} \nІле;абай")
+    == [:named("Абай"), :named("абай")]
 }
 
 test "a blank cell is in no region" {
-  expect regions("name,region\nШу,\nІле, \u{a0}") == [none, none]
+  expect regions("name,region\nШу,\nІле, \u{a0}") == [:blank, :blank]
 }
 
 test "just one region column will do, but only if it's needed" {
   text = each("name,oblast\nШу,Жамбыл", "region,name,Region \nЖамбыл,Шу,31")
   expect regions(text) fails Invalid { .. }
-  expect read(text) == [Place { id: "line 2", name: "Шу", region: none }]
+  expect read(text) == [Place { id: "line 2", name: "Шу", region: :not_read }]
+}
+
+test "a column that wasn't read has no unclear cells" {
+  text = "name,region\nШу,"
+  expect with_unclear_region(read(text)).is_empty()
+  expect with_unclear_region(read(text, needs_regions: true)).size == 1
 }
