@@ -2,7 +2,7 @@
 part proofs/alphabet
 
 import ./characters { UnicodeData }
-import ./readings { Piece }
+import ./letter_split { Piece }
 
 // A letter may be several characters, as Sh is. `all_caps` is its form in a word that's written
 // in capitals, and only has to be given if the other letters' pairs don't lead to it.
@@ -24,7 +24,7 @@ pub type Alphabet {
   pub readonly letters: List<Letter>,
   pub readonly written: List<Forms>,  // For each letter.
   // Every form of every letter, longest first, with the letter's place in the order.
-  places: List<Piece<Int>>,
+  places: List<Piece>,
 }
   claim @written.size == @letters.size and every at, letter in @letters {
     @written[at].small == letter.small and @written[at].capitalized == letter.capital
@@ -87,17 +87,17 @@ pub fn Alphabet.new(take letters: List<Letter>) -> Alphabet {
   Alphabet { letters, places: places_of(written), written }
 }
 
-fn places_of(written: [Forms]) -> List<Piece<Int>> {
+fn places_of(written: [Forms]) -> List<Piece> {
   claim lists_each_form(result, written)
 
-  var places = List<Piece<Int>>()
+  var places = List<Piece>()
   for place, forms in written {
-    invariant every piece in places { place_of(written, piece.text) == piece.meaning }
+    invariant every piece in places { place_of(written, piece.text) == piece.place }
 
     invariant every done in 0..place { has_forms(places, written[done]) }
 
     for text in [forms.small, forms.capitalized, forms.all_caps] {
-      if not places.any(known => known.text == text) { places.push(Piece { text, meaning: place }) }
+      if not places.any(known => known.text == text) { places.push(Piece { text, place }) }
     }
   }
 
@@ -148,9 +148,9 @@ pub fn Alphabet.sort_key(self, text: Str) -> List<Int>? {
   claim (result is not none) == @can_write(text)
   claim if result is some(key) { key == @filing(text) }
 
-  proof reads_what_it_can_write(self, text)
-  proof reads_longest_first(self, text)
-  readings.read(@places, text)
+  proof splits_what_it_can_write(self, text)
+  proof splits_longest_first(self, text)
+  letter_split.split(@places, text)
 }
 
 // Whether the key is what's left of the whole when just the spaces at its ends are removed.

@@ -2,56 +2,56 @@
 // whatever is put together from its letters can be filed.
 part of alphabet
 
-spec fn has_text(places: [Piece<Int>], text: [u8]) -> Bool {
+spec fn has_text(places: [Piece], text: [u8]) -> Bool {
   any piece in places { piece.text == text }
 }
 
-spec fn has_forms(places: [Piece<Int>], forms: Forms) -> Bool {
+spec fn has_forms(places: [Piece], forms: Forms) -> Bool {
   has_text(places, forms.small)
     and has_text(places, forms.capitalized)
     and has_text(places, forms.all_caps)
 }
 
-spec fn lists_each_form(places: [Piece<Int>], written: [Forms]) -> Bool {
-  (every piece in places { place_of(written, piece.text) == piece.meaning })
+spec fn lists_each_form(places: [Piece], written: [Forms]) -> Bool {
+  (every piece in places { place_of(written, piece.text) == piece.place })
     and (every forms in written { has_forms(places, forms) })
     and every j in 0..places.size {
       every i in 0..j { places[i].text.size >= places[j].text.size }
     }
 }
 
-proof fn reads_what_it_can_write(alphabet: Alphabet, text: [u8]) {
+proof fn splits_what_it_can_write(alphabet: Alphabet, text: [u8]) {
   decreases text.size
-  claim alphabet.can_write(text) == readings.can_read(alphabet.places, text)
+  claim alphabet.can_write(text) == letter_split.can_split(alphabet.places, text)
 
   prove every size in 1..=text.size {
-    alphabet.can_write(text[size..]) == readings.can_read(alphabet.places, text[size..])
+    alphabet.can_write(text[size..]) == letter_split.can_split(alphabet.places, text[size..])
   } by {
-    reads_what_it_can_write(alphabet, text[size..])
+    splits_what_it_can_write(alphabet, text[size..])
   }
 }
 
-proof fn opens_if_it_fits(alphabet: Alphabet, piece: Piece<Int>, text: [u8]) {
+proof fn opens_if_it_fits(alphabet: Alphabet, piece: Piece, text: [u8]) {
   require alphabet.places.has(piece), text.starts_with(piece.text)
-  claim readings.opens(alphabet.places, piece, text) == alphabet.fits(text, piece.text.size)
+  claim letter_split.opens(alphabet.places, piece, text) == alphabet.fits(text, piece.text.size)
 
-  reads_what_it_can_write(alphabet, text[piece.text.size..])
+  splits_what_it_can_write(alphabet, text[piece.text.size..])
 }
 
-proof fn reads_longest_first(alphabet: Alphabet, text: [u8]) {
+proof fn splits_longest_first(alphabet: Alphabet, text: [u8]) {
   decreases text.size
-  claim readings.first_reading(alphabet.places, text) == alphabet.filing(text)
+  claim letter_split.first_split(alphabet.places, text) == alphabet.filing(text)
 
   places = alphabet.places
   size = alphabet.longest_fit(text, text.size)
-  first = places.find_where(piece => readings.opens(places, piece, text))
+  first = places.find_where(piece => letter_split.opens(places, piece, text))
   if first is some(at) { opens_if_it_fits(alphabet, places[at], text) }
 
   if size > 0 {
     if places.find_where(piece => piece.text == text[..size]) is some(longest) {
-      // Longer forms are listed earlier, so the first that opens a reading is the longest.
+      // Longer forms are listed earlier, so the first that opens a split is the longest.
       prove first is some(at) and at <= longest and places[at].text == text[..size]
-      reads_longest_first(alphabet, text[size..])
+      splits_longest_first(alphabet, text[size..])
     }
   }
 }

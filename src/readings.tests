@@ -1,35 +1,0 @@
-fn numbered(texts: [Text]) -> List<Piece<Int>> {
-  List.filled_by(texts.size, at => Piece { text: texts[at], meaning: at })
-}
-
-expect read(numbered(["sh", "s", "h"]), "sh") == [0]
-expect read(numbered(["s", "h", "sh"]), "sh") == [0, 1]
-expect read(numbered(["s", "h"]), "x") is none
-expect read(numbered(["", "s"]), "s") == [1]
-
-test "a piece that leads to a dead end is passed over" {
-  expect read(numbered(["ia", "a'", "i"]), "ia'") == [2, 1]
-}
-
-test "a text with 2^5000 readings is read at once" {
-  expect read(numbered(["i", "i"]), "i".repeat(5000)) == List.filled(5000, 0)
-}
-
-type Chunk = a | b | aa | ab | ba | aba
-
-fn all_readings(texts: [Text], text: Str) -> List<List<Int>> {
-  if text.is_empty() { return [[]] }
-  var found = List<List<Int>>()
-  for at, first in texts {
-    rest = text.strip_prefix(first) else continue
-    for reading in all_readings(texts, rest) { found.push([at] + reading) }
-  }
-
-  found
-}
-
-test "agrees with trying everything" (known: List<Chunk>, chunks: List<Chunk>) {
-  texts: List<Text> = known.first_items(5).map(chunk => "{chunk.name}")
-  text = chunks.map(chunk => chunk.name).join("").first_bytes(6)
-  expect read(numbered(texts), text) == all_readings(texts, text).first()
-}
