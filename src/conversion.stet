@@ -1,5 +1,5 @@
 // A conversion table, which spells a name in Latin from left to right.
-part ways_back, proofs/conversion
+part ways_back, proofs/ways_back
 
 import ./dropping
 import ./spelling { Case, Spelling }
