@@ -37,6 +37,9 @@ pub proof fn group_is_whole(group: [Entry], entries: [Entry], member: Entry) {
 pub fn find(entries: [Entry]) -> List<List<Entry>> {
   claim are_collisions(result, entries)
 
+  // The next two follow from that. They stay because they don't use `merges` or `is_collision`, so
+  // a slip in one of those can't change them too.
+
   // Distinct names that become identical are always reported together.
   claim every one in entries {
     every other in entries {

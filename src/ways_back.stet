@@ -1,5 +1,6 @@
 // Finds the ways back from a Latin text. The search guesses which spelling wrote each part of it,
 // and keeps a guess only if converting would choose that spelling. So it has no rules of its own.
+// The lemmas that its proofs use are in proofs/ways_back.stet.
 part of conversion
 
 pub type Reversibility =
@@ -50,18 +51,7 @@ pub fn Table.reversibility(self, name: [Char], latin: Str) -> Reversibility {
 }
 
 // No other source spelling, in the register or out of it, converts to a reversible name's Latin.
-pub proof fn reversible_has_one_source(table: Table, name: [Char], other: [Char]) {
-  claim if table.convert(name) is some(latin)
-      and table.reversibility(name, latin) returns :reversible {
-    if table.convert(other) == latin { other == name }
-  }
-
-  if table.convert(name) is some(latin) and table.reversibility(name, latin) returns :reversible {
-    if table.convert(other) == latin { verdict_has_one_source(table, name, other) }
-  }
-}
-
-// The same, for the Latin and the verdict that an entry is known to have.
+// `index_list.reversible_row_has_one_source` uses this to promise the same of a printed row.
 pub proof fn verdict_has_one_source(table: Table, name: [Char], other: [Char]) {
   require table.maps(name), table.maps(other)
   require table.verdict_on(name, table.latin_of(name)) is :reversible
