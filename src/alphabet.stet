@@ -148,6 +148,7 @@ pub fn Alphabet.sort_key(self, text: Str) -> List<Int>? {
   claim (result is not none) == @can_write(text)
   claim if result is some(key) { key == @filing(text) }
 
+  // These say that splitting by `places` succeeds just when it should, and finds the right letters.
   proof splits_what_it_can_write(self, text)
   proof splits_longest_first(self, text)
   letter_split.split(@places, text)

@@ -35,11 +35,9 @@ pub proof fn index_is_reordered(extract: Extract) {
   claim is_permutation(extract.indexed(), extract.converted())
 
   whole = extract.whole
-  in_order = whole.index.map(was => whole.entries[was])
   numbers = range_list(0, whole.entries.size)
   permutation_map(whole.index, numbers, was => whole.entries[was])
   prove numbers.map(was => whole.entries[was]) == whole.entries
-  permutation_filter(in_order, whole.entries, entry => covers(extract.region, entry.place))
   index_is_narrowed(extract)
 }
 
@@ -65,8 +63,6 @@ pub proof fn index_is_whole(extract: Extract) {
   require extract.region is none
   claim extract.index.size == extract.whole.index.size
   claim every at, listing in extract.index { listing.position == at }
-
-  prove positions_in(none, extract.whole) == range_list(0, extract.whole.index.size)
 }
 
 proof fn places_are_narrowed(region: Text?, entries: [Entry]) {
@@ -83,11 +79,7 @@ pub proof fn keeps_each_place(extract: Extract, places: [Place]) {
   )
 
   index_is_narrowed(extract)
-  listed = extract.whole.indexed() + extract.whole.held
   in_order = extract.whole.index.map(was => extract.whole.entries[was])
   prove in_order.map(entry => entry.place) == extract.whole.indexed()
   places_are_narrowed(extract.region, in_order)
-  prove extract.indexed().map(entry => entry.place) + extract.held
-    == listed.filter(place => covers(extract.region, place))
-  permutation_filter(listed, places, place => covers(extract.region, place))
 }
